@@ -1,0 +1,52 @@
+// Discs on a grid of whole numbers. Both a strand's tip and a needle's eye are made of them, so
+// whether one lies in the other has an exact answer. A step of the grid is about a pixel.
+
+// The rope's axis is at the origin, and y points down.
+pub type Coordinate = Int where -500 <= it <= 500
+pub type Radius = Int where 0 <= it <= 2000
+
+pub data Disc { x: Coordinate, y: Coordinate, radius: Radius }
+
+// A point on the rim counts as covered.
+pub fn Disc.covers(self, x: Int, y: Int) -> Bool {
+  claim result == ((x - @x) * (x - @x) + (y - @y) * (y - @y) <= @radius * @radius)
+
+  if not (@x - @radius <= x <= @x + @radius and @y - @radius <= y <= @y + @radius) { return false }
+  (x - @x) * (x - @x) + (y - @y) * (y - @y) <= @radius * @radius
+}
+
+pub fn Disc.encloses(self, inner: Disc) -> Bool {
+  claim if result {
+    every x: Int {
+      every y: Int {
+        if inner.covers(x, y) { @covers(x, y) }
+      }
+    }
+  }
+
+  (across, down, room) = (inner.x - @x, inner.y - @y, @radius - inner.radius)
+  if room < 0 or across * across + down * down > room * room { return false }
+
+  prove every x: Int {
+    every y: Int {
+      if inner.covers(x, y) { @covers(x, y) }
+    }
+  } by {
+    triangle(across, down, room, x - inner.x, y - inner.y, inner.radius)
+  }
+
+  true
+}
+
+// A step (a, b) of at most r, and then a step (c, d) of at most s, go at most r + s in all.
+proof fn triangle(a: Int, b: Int, r: Int, c: Int, d: Int, s: Int) {
+  require r >= 0 and a * a + b * b <= r * r
+  require s >= 0 and c * c + d * d <= s * s
+  claim (a + c) * (a + c) + (b + d) * (b + d) <= (r + s) * (r + s)
+
+  (dot, cross) = (a * c + b * d, a * d - b * c)
+  prove dot * dot + cross * cross == (a * a + b * b) * (c * c + d * d)
+  prove (a * a + b * b) * (c * c + d * d) <= (r * r) * (s * s)
+  prove dot * dot <= (r * s) * (r * s)
+  prove dot <= r * s
+}
