@@ -38,6 +38,16 @@ pub fn Disc.encloses(self, inner: Disc) -> Bool {
   true
 }
 
+// The least widening of this disc that encloses the other.
+pub fn Disc.widened_for(self, other: Disc) -> Disc {
+  claim result.encloses(other)
+  claim result.x == @x and result.y == @y and result.radius >= @radius
+
+  var wider = copy self
+  while not wider.encloses(other) { wider.radius += 1 }
+  wider
+}
+
 // A step (a, b) of at most r, and then a step (c, d) of at most s, go at most r + s in all.
 proof fn triangle(a: Int, b: Int, r: Int, c: Int, d: Int, s: Int) {
   require r >= 0 and a * a + b * b <= r * r
