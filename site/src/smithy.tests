@@ -1,0 +1,56 @@
+import ./needle { landing }
+import ./rope { kink_twist, least_release, strand_count, tip_radius }
+import ./vector { polar }
+
+type Index = Int where 0 <= it < needle_count
+
+fn whole_rope() -> List<Yarn> { List.filled_by(strand_count, yarn => yarn) }
+
+test "every motif has a place for each strand" {
+  for motif in Motif.all {
+    expect motif.strokes().sum(stroke => stroke.strands) == strand_count
+  }
+}
+
+test "a seed always gives the same needle, and another seed gives another" {
+  expect challenge(7, 2, whole_rope()) == challenge(7, 2, whole_rope())
+  expect challenge(7, 2, whole_rope()) != challenge(8, 2, whole_rope())
+}
+
+test "an eye has seats only for the strands that are left" {
+  (full, thin) = (challenge(7, 2, whole_rope()).needle, challenge(7, 2, [3, 8]).needle)
+  expect thin.bundle == [full.bundle[3], full.bundle[8]]
+  expect thin.eye.holes.size == full.eye.holes.size - 10
+}
+
+// A tight rope can slip through a roomy eye a second time, near the kink, and the brief allows
+// that.
+test "no eye is so wide that timing doesn't matter" (seed: Seed, index: Index) {
+  needle = challenge(seed, index, whole_rope()).needle
+  var clean_releases = 0
+  for release in least_release..kink_twist by 100 {
+    if needle.thread(release).peeled.is_empty() { clean_releases += 1 }
+  }
+
+  // That's out of 47.
+  expect clean_releases <= 7
+}
+
+// The rule is decided on a grid. This checks it between the grid's points, in floating point.
+test "a tip that passes is within a step of the grid of being inside" (
+  seed: Seed,
+  index: Index,
+  late: u8,
+) {
+  needle = challenge(seed, index, whole_rope()).needle
+  release = needle.sweet_spot + Int(late)
+  for strand in needle.thread(release).passed {
+    tip = landing(strand, release)
+    for degrees in 0..360 by 5 {
+      point = at(F64(tip.x), F64(tip.y)) + polar(F64(degrees).to_radians(), F64(tip_radius - 1))
+      expect needle.eye.holes.any(
+        hole => (point - at(F64(hole.x), F64(hole.y))).length() <= F64(hole.radius)
+      )
+    }
+  }
+}
