@@ -1,0 +1,73 @@
+// One patch: its seams so far, and the strands that are left to sew the rest.
+import ./motif { Motif }
+import ./needle { Threading }
+import ./rope { Release, Yarn, strand_count }
+import ./smithy { Challenge, Seed, needle_count }
+
+pub const perfect_score = needle_count * strand_count
+
+// A seam is sewn with the yarns that passed through its needle. After a kink there are none.
+pub data Seam { motif: Motif, yarns: List<Yarn>, is_kinked: Bool = false }
+
+pub type Mending {
+  pub readonly seed: Seed,
+  pub readonly seams: List<Seam> = [],
+  pub readonly survivors: List<Yarn>,
+  pub readonly peeled_count: Int = 0,
+  pub readonly next: Challenge?,
+}
+  // No strand is ever gained or lost track of.
+  claim @survivors.size + @peeled_count == strand_count and @peeled_count >= 0
+  // The work goes on for as long as there are both needles and strands.
+  claim @seams.size <= needle_count
+  claim (@next is none) == (@seams.size == needle_count or @survivors.is_empty())
+  // The next eye is shaped for just the strands that are left.
+  claim if @next is some(next) { next.needle.bundle.map(strand => strand.yarn) == @survivors }
+
+pub fn Mending.new(seed: Seed) -> Mending {
+  claim result.seed == seed and result.seams.is_empty() and result.survivors.size == strand_count
+
+  survivors: List<Yarn> = List.filled_by(strand_count, yarn => yarn)
+  Mending { seed, survivors, next: next_challenge(seed, 0, survivors) }
+}
+
+fn next_challenge(seed: Seed, seam_count: Size, survivors: [Yarn]) -> Challenge? {
+  if seam_count >= needle_count or survivors.is_empty() { return none }
+  smithy.challenge(seed, seam_count, survivors)
+}
+
+// Sews a seam with the strands that pass, which go on to the next needle.
+pub fn Mending.thrust(edit self, release: Release) -> Threading {
+  require @next is not none
+  claim if old @next is some(next) {
+    identical(result, next.needle.thread(release))
+      and @seams == old @seams + [Seam { motif: next.motif, yarns: @survivors }]
+  }
+
+  claim @survivors == result.passed.map(strand => strand.yarn)
+  claim @peeled_count == old @peeled_count + result.peeled.size
+
+  next = @next else panic("the patch is finished")
+  threading = next.needle.thread(release)
+  @survivors = threading.passed.map(strand => strand.yarn)
+  @peeled_count += threading.peeled.size
+  @seams.push(Seam { motif: next.motif, yarns: @survivors })
+  @next = next_challenge(@seed, @seams.size, @survivors)
+  threading
+}
+
+// A kinked rope never sets out, so it costs the seam but no strands.
+pub fn Mending.kink(edit self) {
+  require @next is not none
+  claim @survivors == old @survivors
+  claim if old @next is some(next) {
+    @seams == old @seams + [Seam { motif: next.motif, yarns: [], is_kinked: true }]
+  }
+
+  next = @next else panic("the patch is finished")
+  @seams.push(Seam { motif: next.motif, yarns: [], is_kinked: true })
+  @next = next_challenge(@seed, @seams.size, @survivors)
+}
+
+// A point for each strand in each seam.
+pub fn Mending.score(self) -> Int { @seams.sum(seam => seam.yarns.size) }
