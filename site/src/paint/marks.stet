@@ -1,0 +1,34 @@
+// What shows on the needle to aim by, drawn with the middle of the eye at the origin.
+import ../disc { Disc }
+import ../needle { landing }
+import ../rope { Release, Twist, tip_radius }
+import ../smithy { Challenge }
+import ../vector { Vector, at }
+import ./dyes { yarn_color }
+import ./pen { Pen, fill_disc, ink, stroke_ring }
+
+const radius = F64(tip_radius)
+const chalk = "#ffffff"
+const success = "#7dffa8"
+
+pub fn center_of(tip: Disc) -> Vector { at(F64(tip.x), F64(tip.y)) }
+
+// A spot where each tip points just now.
+pub fn draw_spots(pen: Pen, challenge: Challenge, twist: Twist) {
+  for strand in challenge.needle.bundle {
+    center = center_of(strand.tip_at(twist))
+    fill_disc(pen, center, radius, ink)
+    fill_disc(pen, center, radius - 2.0, yarn_color(strand.yarn))
+  }
+}
+
+// A ring where a tip would land after this release, which turns green if it would pass.
+pub fn draw_chalk(pen: Pen, challenge: Challenge, release: Release) {
+  for i, strand in challenge.needle.bundle {
+    if i == challenge.chalked { break }
+    tip = landing(strand, release)
+    would_pass = challenge.needle.eye.admits(tip)
+    if would_pass { fill_disc(pen, center_of(tip), radius, "#1f8f56") }
+    stroke_ring(pen, center_of(tip), radius - 1.5, 3, if would_pass { success } else { chalk })
+  }
+}

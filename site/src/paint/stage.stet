@@ -1,0 +1,34 @@
+// Where things stand in the picture. One unit of it is one step of the grid that the rules use.
+import ../vector { Vector, at }
+
+// The rope runs from `grip` to `tips`, and a thrust carries the middle of its tips to `eye`.
+pub data Stage { size: Vector, eye: Vector, needle_tilt: F64, tips: Vector, grip: Vector }
+
+const wide = Stage {
+  size: at(1280, 800),
+  eye: at(935, 335),
+  needle_tilt: -0.2,
+  tips: at(520, 425),
+  grip: at(150, 505),
+}
+
+const tall = Stage {
+  size: at(620, 1240),
+  eye: at(385, 530),
+  needle_tilt: -0.24,
+  tips: at(265, 800),
+  grip: at(120, 1050),
+}
+
+// Whichever stage can be drawn larger in a window of this size.
+pub fn Stage.for_window(window: Vector) -> Stage {
+  if wide.scale_in(window) >= tall.scale_in(window) { wide } else { tall }
+}
+
+pub fn Stage.scale_in(self, window: Vector) -> F64 { min(window.x / @size.x, window.y / @size.y) }
+
+// Where the stage's top left corner is in the window. It stands on the bottom edge, in the middle.
+pub fn Stage.corner_in(self, window: Vector) -> Vector {
+  spare = window - @size * @scale_in(window)
+  at(spare.x / 2.0, spare.y)
+}

@@ -1,0 +1,41 @@
+// The game that's being played, and who has hold of the button.
+import router
+import ./play { Play }
+import ./smithy { Seed }
+
+pub type Holder = key(Text) | pointer(Int)
+
+pub var game = Play(seed_in_address() else any_seed())
+
+// Only the key or the finger that took hold can let go, so a stray second one does nothing.
+var holder: Holder? = none
+
+fn seed_in_address() -> Seed? { Seed.of(try (try router.query("rope")).to_int()) }
+fn any_seed() -> Seed { 1 + Random.below(99_999) }
+
+pub fn press(take by: Holder) {
+  if @holder is some(other) and other != by { return }
+  @holder = by
+  @game.press()
+}
+
+pub fn release(by: Holder) {
+  if @holder != by { return }
+  @holder = none
+  @game.release()
+}
+
+pub fn interrupt() {
+  @holder = none
+  @game.interrupt()
+}
+
+pub fn advance(ms: Size) { @game.advance(ms) }
+
+// A key or a button that's let go in another window is never reported.
+task let_go_on_leaving {
+  loop {
+    await Window.wait_for(["blur", "visibilitychange"])
+    interrupt()
+  }
+}
