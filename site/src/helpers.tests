@@ -25,3 +25,10 @@ pub fn color_on_needle(tab: BrowserTab, x: Int, y: Int) -> TestColor {
 
 pub fn is_open(color: TestColor) -> Bool { color == TestColor { r: 11, g: 13, b: 24, a: 255 } }
 pub fn is_green(color: TestColor) -> Bool { color == TestColor { r: 31, g: 143, b: 86, a: 255 } }
+pub fn is_red(color: TestColor) -> Bool { color == TestColor { r: 217, g: 47, b: 60, a: 255 } }
+
+pub fn hold_for(tab: BrowserTab, ms: Int) {
+  tab.key_down("space")
+  wait(Duration.from_ms(ms))
+  tab.key_up("space")
+}

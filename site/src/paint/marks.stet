@@ -1,25 +1,34 @@
 // What shows on the needle to aim by, drawn with the middle of the eye at the origin.
+import browser
 import ../disc { Disc }
-import ../needle { landing }
-import ../rope { Release, Twist, tip_radius }
+import ../needle { Threading, landing }
+import ../rope { Release, Twist, strand_count, tip_radius }
 import ../smithy { Challenge }
 import ../vector { Vector, at }
 import ./dyes { yarn_color }
-import ./pen { Pen, fill_disc, ink, stroke_ring }
+import ./pen { Pen, fill_disc, ink, progress, stroke_line, stroke_ring }
 
 const radius = F64(tip_radius)
 const chalk = "#ffffff"
 const success = "#7dffa8"
+const failure = "#d92f3c"
 
 pub fn center_of(tip: Disc) -> Vector { at(F64(tip.x), F64(tip.y)) }
 
 // A spot where each tip points just now.
 pub fn draw_spots(pen: Pen, challenge: Challenge, twist: Twist) {
+  // The spots fade where there's a full set of chalk rings to watch in their place.
+  if challenge.chalked == strand_count {
+    pen.global_alpha = 1.0 - 0.65 * progress(F64(twist), 300, 900)
+  }
+
   for strand in challenge.needle.bundle {
     center = center_of(strand.tip_at(twist))
     fill_disc(pen, center, radius, ink)
     fill_disc(pen, center, radius - 2.0, yarn_color(strand.yarn))
   }
+
+  pen.global_alpha = 1
 }
 
 // A ring where a tip would land after this release, which turns green if it would pass.
@@ -30,5 +39,15 @@ pub fn draw_chalk(pen: Pen, challenge: Challenge, release: Release) {
     would_pass = challenge.needle.eye.admits(tip)
     if would_pass { fill_disc(pen, center_of(tip), radius, "#1f8f56") }
     stroke_ring(pen, center_of(tip), radius - 1.5, 3, if would_pass { success } else { chalk })
+  }
+}
+
+// A cross where each strand struck the steel.
+pub fn draw_misses(pen: Pen, threading: Threading) {
+  for strand in threading.peeled {
+    center = center_of(landing(strand, threading.release))
+    fill_disc(pen, center, radius + 2.0, ink)
+    fill_disc(pen, center, radius, failure)
+    for arm in [at(5, 5), at(5, -5)] { stroke_line(pen, center - arm, center + arm, 3, chalk) }
   }
 }

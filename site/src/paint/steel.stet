@@ -3,9 +3,9 @@ import browser
 import math { tau }
 import ../eye { Eye }
 import ../vector { Vector, at }
-import ./pen { Pen, ink, placed, stroke_path }
+import ./pen { Pen, fill_path, ink, placed, stroke_path }
 
-const body = "M0-292C128-292 204-160 204-10C204 170 84 280 66 470L30 1500H-30L-66 470C-84 280-204 170-204-10C-204-160-128-292 0-292Z"
+const body = "M0-300C130-300 204-170 204-20C204 130 118 330 92 520L30 1700H-30L-92 520C-118 330-204 130-204-20C-204-170-130-300 0-300Z"
 
 pub fn draw_needle(pen: Pen, eye: Eye, tilt: F64) {
   placed(pen, Vector {}, tilt, () => draw_body(pen))
@@ -14,6 +14,15 @@ pub fn draw_needle(pen: Pen, eye: Eye, tilt: F64) {
   fill_holes(pen, eye, at(2, 3), 7, "#dbe7ee")
   fill_holes(pen, eye, at(-1, -2), 6, "#46566b")
   fill_holes(pen, eye, Vector {}, 0, "#0b0d18")
+}
+
+// Draws only where the eye is open.
+pub fn through_eye(pen: Pen, eye: Eye, draw: fn()) {
+  pen.save()
+  trace_holes(pen, eye, Vector {}, 0)
+  pen.clip()
+  draw()
+  pen.restore()
 }
 
 fn draw_body(pen: Pen) {
@@ -28,12 +37,10 @@ fn draw_body(pen: Pen) {
   stroke_path(pen, body, 5, ink)
 
   // The glints, and the groove that a thread lies in below the eye.
-  stroke_path(pen, "M-168-112C-146-206-88-266-22-273", 8, "#eef5f8")
-  stroke_path(pen, "M-182-40L-179-72", 8, "#eef5f8")
-  stroke_path(pen, "M-104 236C-74 310-54 380-47 470L-20 1400", 6, "#c9d8e2")
-  stroke_path(pen, "M-14 215Q0 195 14 215L0 430Z", 3, "#64788e")
-  pen.fill_style = "#64788e"
-  pen.fill(Path2D("M-14 215Q0 195 14 215L0 430Z"))
+  stroke_path(pen, "M-170-120C-148-214-90-274-22-281", 8, "#eef5f8")
+  stroke_path(pen, "M-184-46L-181-80", 8, "#eef5f8")
+  stroke_path(pen, "M-150 150C-116 270-84 400-68 520L-18 1600", 6, "#c9d8e2")
+  fill_path(pen, "M-14 215Q0 195 14 215L0 430Z", "#64788e")
 }
 
 fn fill_holes(pen: Pen, eye: Eye, shift: Vector, extra_radius: Int, color: Str) {

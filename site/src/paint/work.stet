@@ -1,0 +1,115 @@
+// The needle and the rope in the giant's hands, through each phase of a turn.
+import browser
+import ../needle { Threading, landing }
+import ../play { Play, flight_ms, verdict_ms }
+import ../rope { Release, Strand, kink_twist }
+import ../smithy { Challenge }
+import ../vector { Vector, at, polar }
+import ./dyes { yarn_color }
+import ./marks { center_of }
+import ./pen { Pen, eased, ink, placed, progress, stroke_through }
+import ./stage { Stage }
+import ./steel
+import ./strands { Piece, Pose }
+
+// The rope rests against the needle for this long, so that the player can see how it landed.
+const pause_ms = 450.0
+
+// It takes this long for the giant to lower his hands to sew, or to raise them with a new needle.
+const dip_ms = 380.0
+
+pub fn draw_work(pen: Pen, stage: Stage, game: Play, challenge: Challenge) {
+  pose = pose_of(stage, game)
+  placed(pen, at(0, dip(game) * stage.size.y), 0, () => {
+    placed(pen, stage.eye, 0, () => draw_target(pen, stage, game, challenge))
+    strands.draw_pieces(pen, rope_pieces(game, challenge, pose))
+    if game.phase is :landed(_, threading) {
+      placed(pen, stage.eye, 0, () => marks.draw_misses(pen, threading))
+    }
+  })
+}
+
+// How far down out of the picture the work is, from 0 to 1.
+fn dip(game: Play) -> F64 {
+  share = if game.phase is :landed(_, _) | :kinked(_) {
+    progress(F64(game.phase_ms), F64(verdict_ms) - dip_ms, F64(verdict_ms))
+  } else {
+    progress(F64(game.needle_ms), dip_ms, 0.0)
+  }
+
+  share * share
+}
+
+fn draw_target(pen: Pen, stage: Stage, game: Play, challenge: Challenge) {
+  draw_threaded(pen, stage, game)
+  steel.draw_needle(pen, challenge.needle.eye, stage.needle_tilt)
+  if game.phase is :landed(_, _) {
+    steel.through_eye(pen, challenge.needle.eye, () => draw_threaded(pen, stage, game))
+  }
+
+  if game.phase is :slack(_) | :twisting(_) | :flying(_) {
+    marks.draw_spots(pen, challenge, game.twist())
+  }
+
+  if game.phase is :twisting(twist) and Release.of(twist) is some(release) {
+    marks.draw_chalk(pen, challenge, release)
+  }
+}
+
+// The strands that passed run on behind the needle, and gather into a thread.
+fn draw_threaded(pen: Pen, stage: Stage, game: Play) {
+  :landed(_, threading) = game.phase else return
+  length = 620.0 * eased(progress(F64(game.phase_ms), pause_ms * 0.5, 1500.0))
+  heading = (stage.eye - stage.tips).angle()
+  for strand in threading.passed {
+    start = center_of(landing(strand, threading.release))
+    points = List.filled_by(25, i => {
+      distance = length * F64(i) / 24.0
+      gathered = eased(progress(distance, 0.0, 420.0))
+      polar(heading, distance) + start.turned(distance / 260.0) * (1.0 - 0.8 * gathered)
+    })
+
+    stroke_through(pen, points, 22, ink)
+    stroke_through(pen, points, 18, yarn_color(strand.yarn, light: -3))
+  }
+}
+
+fn pose_of(stage: Stage, game: Play) -> Pose {
+  ms = F64(game.phase_ms)
+  flown = match game.phase {
+    :flying(_) => (ms / F64(flight_ms)).pow(1.6)
+    :landed(_, _) => 1.0
+    else => 0.0
+  }
+
+  thrust = (stage.eye - stage.tips) * flown
+  pose = Pose { grip: stage.grip + thrust, tips: stage.tips + thrust, twist: game.twist() }
+  match game.phase {
+    :twisting(twist) => {
+      danger = progress(F64(twist), F64(kink_twist) * 0.55, F64(kink_twist))
+      Pose { ..pose, shiver: danger * danger * (26.0 + 9.0 * (ms / 22.0).sin()) }
+    }
+    :kinked(_) => {
+      spring = 1.0 - (-ms / 170.0).exp() * (ms / 55.0).cos()
+      Pose { ..pose, loop_radius: 78.0 * spring, tips: pose.tips + at(-20, 70) * spring }
+    }
+    else => pose
+  }
+}
+
+fn rope_pieces(game: Play, challenge: Challenge, pose: Pose) -> List<Piece> {
+  challenge.needle.bundle.flat_map(strand => {
+    if game.phase is :landed(_, threading) and threading.peeled.has(strand) {
+      strands.pieces_of(strand, pose, share => peeling(strand, pose, share, F64(game.phase_ms)))
+    } else {
+      strands.pieces_of(strand, pose, _ => Vector {})
+    }
+  })
+}
+
+// A strand that missed curls outward and back, tip first, and then falls.
+fn peeling(strand: Strand, pose: Pose, share: F64, ms: F64) -> Vector {
+  seconds = max(0.0, ms - pause_ms - F64(strand.yarn) * 14.0 - (1.0 - share) * 620.0) / 1000.0
+  outward = polar(strand.angle_at(pose.twist), 330.0)
+  (outward + at(-420, -260)) * seconds + at(0, 1700) * seconds * seconds
+}
