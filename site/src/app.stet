@@ -16,7 +16,8 @@ fn animate(canvas: HTMLCanvasElement) {
     size = at(F64(width), F64(height))
     sharpness = min(window.device_pixel_ratio, 2.0)
     fit(canvas, (size.x * sharpness).to_int_clamped(1), (size.y * sharpness).to_int_clamped(1))
-    scene.draw(pen, session.game, size, sharpness)
+    is_still = Window.matches_media("(prefers-reduced-motion: reduce)")
+    scene.draw(pen, session.game, size, sharpness, if is_still { 0.0 } else { F64(now) / 1000.0 })
   }
 }
 

@@ -31,7 +31,7 @@ pub fn stroke_through(pen: Pen, points: [Vector], width: F64, color: Str) {
   stroke(pen, width, color)
 }
 
-fn stroke(pen: Pen, width: F64, color: Str) {
+pub fn stroke(pen: Pen, width: F64, color: Str) {
   pen.line_width = width
   pen.stroke_style = color
   pen.stroke()

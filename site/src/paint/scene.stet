@@ -1,21 +1,25 @@
 // Puts the whole picture together, once for each frame.
 import browser
 import ../play { Play }
-import ../vector { Vector }
-import ./pen { Pen }
+import ../vector { Vector, polar }
+import ./giant { draw_giant }
+import ./harbor { draw_harbor }
+import ./moods { mood_of }
+import ./pen { Pen, placed }
 import ./stage { Stage }
 import ./work { draw_work }
 
 // The window's size is in CSS pixels, and the canvas has `sharpness` of its own to each of those.
-pub fn draw(pen: Pen, game: Play, window_size: Vector, sharpness: F64) {
+// `seconds` moves only the scenery.
+pub fn draw(pen: Pen, game: Play, window_size: Vector, sharpness: F64, seconds: F64) {
   stage = Stage.for_window(window_size)
   scale = stage.scale_in(window_size) * sharpness
   corner = stage.corner_in(window_size) * sharpness
-  pen.reset_transform()
-  pen.fill_style = "#171526"
-  pen.fill_rect(0, 0, window_size.x * sharpness, window_size.y * sharpness)
   pen.set_transform(scale, 0, 0, scale, corner.x, corner.y)
   pen.line_cap = :round
   pen.line_join = :round
+  draw_harbor(pen, stage, seconds)
+  gaze = polar((stage.eye - stage.face).angle(), 1)
+  placed(pen, stage.face, 0, () => draw_giant(pen, mood_of(game), gaze, seconds))
   if game.challenge() is some(challenge) { draw_work(pen, stage, game, challenge) }
 }

@@ -2,22 +2,43 @@
 import ../vector { Vector, at }
 
 // The rope runs from `grip` to `tips`, and a thrust carries the middle of its tips to `eye`.
-pub data Stage { size: Vector, eye: Vector, needle_tilt: F64, tips: Vector, grip: Vector }
+pub data Stage {
+  size: Vector,
+  eye: Vector,
+  needle_tilt: F64,
+  tips: Vector,
+  grip: Vector,
+  face: Vector,
+  moon: Vector,
+  horizon: F64,
+  lighthouse_x: F64,
+  ship_x: F64,
+}
 
 const wide = Stage {
   size: at(1280, 800),
   eye: at(935, 335),
   needle_tilt: -0.2,
-  tips: at(520, 425),
-  grip: at(150, 505),
+  tips: at(545, 480),
+  grip: at(195, 625),
+  face: at(510, 165),
+  moon: at(1205, 170),
+  horizon: 440,
+  lighthouse_x: 58,
+  ship_x: 1208,
 }
 
 const tall = Stage {
   size: at(620, 1240),
-  eye: at(385, 530),
-  needle_tilt: -0.24,
-  tips: at(265, 800),
-  grip: at(120, 1050),
+  eye: at(395, 590),
+  needle_tilt: -0.2,
+  tips: at(275, 800),
+  grip: at(110, 1030),
+  face: at(215, 290),
+  moon: at(540, 190),
+  horizon: 400,
+  lighthouse_x: -170,
+  ship_x: 590,
 }
 
 // Whichever stage can be drawn larger in a window of this size.

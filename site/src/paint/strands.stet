@@ -6,9 +6,9 @@ import ../rope { Strand, Twist, Yarn, kink_twist, tip_radius }
 import ../vector { Vector, at, blend, polar }
 import ./dyes { yarn_color }
 import ./marks { center_of }
-import ./pen { Pen, eased, fill_disc, ink, progress, stroke_line }
+import ./pen { Pen, eased, fill_disc, ink, progress, stroke, stroke_line }
 
-const pieces_per_strand = 48
+const pieces_per_strand = 24
 const tip_width = F64(2 * tip_radius)
 
 // How the rope is held. `shiver` pushes its middle sideways, and `loop_radius` throws a kink in it.
@@ -22,21 +22,22 @@ pub data Pose {
 
 // A point along a strand, and how near to us that is.
 data Bead { place: Vector, nearness: F64, width: F64, light: F64 }
-pub data Piece { yarn: Yarn, from: Bead, to: Bead, is_tip: Bool }
+pub data Piece { yarn: Yarn, from: Vector, middle: Bead, to: Vector, is_tip: Bool }
 
 // A strand as short pieces, from the grip to the tip. `moved` can bend it, given the share of the
 // way along.
 pub fn pieces_of(strand: Strand, pose: Pose, moved: fn(F64) -> Vector) -> List<Piece> {
-  beads = List.filled_by(pieces_per_strand + 1, i => {
-    share = F64(i) / F64(pieces_per_strand)
+  beads = List.filled_by(2 * pieces_per_strand + 1, i => {
+    share = F64(i) / F64(2 * pieces_per_strand)
     bead = bead_at(strand, pose, share)
     Bead { ..bead, place: bead.place + moved(share) }
   })
 
   List.filled_by(pieces_per_strand, i => Piece {
     yarn: strand.yarn,
-    from: beads[i],
-    to: beads[i + 1],
+    from: beads[2 * i].place,
+    middle: beads[2 * i + 1],
+    to: beads[2 * i + 2].place,
     is_tip: i == pieces_per_strand - 1,
   })
 }
@@ -70,20 +71,32 @@ fn axis_at(pose: Pose, share: F64) -> Vector {
 }
 
 // The furthest pieces are drawn first, so that the strands cross over and under each other.
-pub fn draw_pieces(pen: Pen, take pieces: List<Piece>) {
-  for piece in pieces.sorted_by(piece => piece.to.nearness) {
-    (from, to) = (piece.from.place, piece.to.place)
-    light = (piece.to.light * 11.0 - 7.0).to_int_clamped(-30, 10)
+pub fn draw_pieces(pen: Pen, pieces: [Piece]) {
+  for piece in pieces.sorted_by(piece => piece.middle.nearness) {
+    draw_piece(pen, piece)
+    if piece.is_tip { draw_tip(pen, piece.to, piece.yarn) }
+  }
+}
 
-    // An outline with round ends would cut across the piece next to it.
-    pen.line_cap = :butt
-    stroke_line(pen, from, to, piece.to.width + 2.5, ink)
-    pen.line_cap = :round
-    stroke_line(pen, from, to, piece.to.width - 1.5, yarn_color(piece.yarn, light: light))
+fn draw_piece(pen: Pen, piece: Piece) {
+  Piece { yarn, from, middle, to, .. } = piece
+  light = (middle.light * 11.0 - 7.0).to_int_clamped(-30, 10)
+  bend = middle.place * 2.0 - from.toward(to, 0.5)
+  pen.begin_path()
+  pen.move_to(from.x, from.y)
+  pen.quadratic_curve_to(bend.x, bend.y, to.x, to.y)
 
-    fiber = polar((to - from).angle() + 0.9, piece.to.width * 0.42)
-    stroke_line(pen, from - fiber, from + fiber, 1.6, yarn_color(piece.yarn, light: light - 16))
-    if piece.is_tip { draw_tip(pen, to, piece.yarn) }
+  // An outline with round ends would cut across the piece next to it.
+  pen.line_cap = :butt
+  stroke(pen, middle.width + 2.5, ink)
+  pen.line_cap = :round
+  stroke(pen, middle.width - 1.5, yarn_color(yarn, light: light))
+
+  // Only the loose part of a strand is wide enough to show its fibers.
+  if middle.width > 13.0 {
+    fiber = polar((to - from).angle() + 0.9, middle.width * 0.42)
+    color = yarn_color(yarn, light: light - 16)
+    stroke_line(pen, middle.place - fiber, middle.place + fiber, 1.8, color)
   }
 }
 

@@ -1,11 +1,13 @@
 // The needle and the rope in the giant's hands, through each phase of a turn.
 import browser
+import math { pi }
 import ../needle { Threading, landing }
 import ../play { Play, flight_ms, verdict_ms }
 import ../rope { Release, Strand, kink_twist }
 import ../smithy { Challenge }
 import ../vector { Vector, at, polar }
 import ./dyes { yarn_color }
+import ./hands
 import ./marks { center_of }
 import ./pen { Pen, eased, ink, placed, progress, stroke_through }
 import ./stage { Stage }
@@ -22,7 +24,7 @@ pub fn draw_work(pen: Pen, stage: Stage, game: Play, challenge: Challenge) {
   pose = pose_of(stage, game)
   placed(pen, at(0, dip(game) * stage.size.y), 0, () => {
     placed(pen, stage.eye, 0, () => draw_target(pen, stage, game, challenge))
-    strands.draw_pieces(pen, rope_pieces(game, challenge, pose))
+    draw_rope_in_hand(pen, pose, rope_pieces(game, challenge, pose))
     if game.phase is :landed(_, threading) {
       placed(pen, stage.eye, 0, () => marks.draw_misses(pen, threading))
     }
@@ -42,7 +44,9 @@ fn dip(game: Play) -> F64 {
 
 fn draw_target(pen: Pen, stage: Stage, game: Play, challenge: Challenge) {
   draw_threaded(pen, stage, game)
+  at_needle_grip(pen, stage, () => hands.draw_arm(pen))
   steel.draw_needle(pen, challenge.needle.eye, stage.needle_tilt)
+  at_needle_grip(pen, stage, () => hands.draw_fingers(pen))
   if game.phase is :landed(_, _) {
     steel.through_eye(pen, challenge.needle.eye, () => draw_threaded(pen, stage, game))
   }
@@ -54,6 +58,25 @@ fn draw_target(pen: Pen, stage: Stage, game: Play, challenge: Challenge) {
   if game.phase is :twisting(twist) and Release.of(twist) is some(release) {
     marks.draw_chalk(pen, challenge, release)
   }
+}
+
+// The fist round the needle is nearer to us than the other, and so is larger.
+fn at_needle_grip(pen: Pen, stage: Stage, draw: fn()) {
+  placed(pen, at(10, 350).turned(stage.needle_tilt), stage.needle_tilt - pi / 2.0, () => {
+    pen.scale(1.3, 1.55)
+    draw()
+  })
+}
+
+fn draw_rope_in_hand(pen: Pen, pose: Pose, pieces: [Piece]) {
+  heading = (pose.tips - pose.grip).angle()
+  placed(pen, pose.grip, heading, () => {
+    hands.draw_arm(pen)
+    hands.draw_rope_end(pen)
+  })
+
+  strands.draw_pieces(pen, pieces)
+  placed(pen, pose.grip, heading, () => hands.draw_fingers(pen))
 }
 
 // The strands that passed run on behind the needle, and gather into a thread.

@@ -1,0 +1,38 @@
+// How the giant feels about what's happening.
+import ../play { Play, verdict_ms }
+import ../rope { Twist, kink_twist }
+import ./giant { Mood }
+import ./pen { eased, progress }
+
+const calm = Mood { smile: 0.25 }
+const delighted = Mood { smile: 1.0, gape: 0.7, frown: -0.4, flush: 0.4 }
+const dismayed = Mood { smile: -0.8, gape: 0.25, frown: -1.0 }
+const startled = Mood { smile: -0.5, gape: 1.0, frown: -1.0, flush: 0.8 }
+
+pub fn mood_of(game: Play) -> Mood {
+  match game.phase {
+    :slack(twist) | :twisting(twist) => straining(twist)
+    :flying(release) => straining(release)
+    :landed(challenge, threading) => {
+      share = F64(threading.passed.size) / F64(challenge.needle.bundle.size)
+      reaction(game, straining(threading.release), mixed(dismayed, delighted, share * share))
+    }
+    :kinked(_) => reaction(game, straining(kink_twist), startled)
+    :finished => calm
+  }
+}
+
+fn straining(twist: Twist) -> Mood {
+  strain = F64(twist) / F64(kink_twist)
+  focused = Mood { squint: 0.9, frown: strain, smile: -0.4 * strain, flush: strain * strain }
+  mixed(calm, focused, eased(progress(F64(twist), 0, 500)))
+}
+
+// A feeling comes over him quickly, and fades before the next needle.
+fn reaction(game: Play, before: Mood, feeling: Mood) -> Mood {
+  ms = F64(game.phase_ms)
+  risen = mixed(before, feeling, eased(progress(ms, 0, 220)))
+  mixed(risen, calm, eased(progress(ms, F64(verdict_ms - 500), F64(verdict_ms))))
+}
+
+fn mixed(from: Mood, to: Mood, share: F64) -> Mood { from + (to - from) * share }
