@@ -2,8 +2,50 @@
 
 @palette { color: #e9b44c; gray: warm }
 
-body { background: #171526 }
+:root {
+  --font-heading: "Iowan Old Style", "Palatino Linotype", Palatino, Georgia, "Liberation Serif", serif;
+  --night: #12142b;
+  --plaque: rgb(14 15 32 / 0.9);
+  --cream: #f8ecd2;
+  --faded: #c9c0cf;
+  --hemp: #e9b44c;
+  --madder: #ee5d50;
+}
 
-main, canvas { position: fixed; inset: 0; width: 100%; height: 100% }
+body { background: var(--night) }
 
-canvas { touch-action: none; cursor: pointer; user-select: none; -webkit-user-select: none }
+main, .scene, canvas { position: fixed; inset: 0; width: 100%; height: 100% }
+
+main { color: var(--cream); background: none }
+
+.scene {
+  cursor: pointer;
+  touch-action: none;
+  -webkit-user-select: none;
+  user-select: none;
+  -webkit-touch-callout: none;
+  -webkit-tap-highlight-color: transparent;
+}
+
+/* A press on the title falls through to the picture. */
+main > header {
+  position: fixed;
+  z-index: 1;
+  top: 1.25rem;
+  left: 1.5rem;
+  display: grid;
+  gap: 0.7rem;
+  pointer-events: none;
+}
+
+h1 {
+  max-width: 6em;
+  font-size: clamp(1.4rem, min(3.3vw, 5.4vh), 4rem);
+  font-style: italic;
+  line-height: 1;
+}
+
+@media (max-aspect-ratio: 1) {
+  main > header { top: 0.9rem; left: 1rem; gap: 0.5rem }
+  h1 { max-width: none; font-size: clamp(1.3rem, 6.4vw, 2.6rem) }
+}

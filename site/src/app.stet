@@ -1,8 +1,10 @@
 // The page: a canvas that fills the window, and the words and buttons that lie over it.
 import browser
+import ./controls
 import ./paint/scene
 import ./session
 import ./vector { at }
+import ./words
 
 fn animate(canvas: HTMLCanvasElement) {
   pen = canvas.get_context("2d") else return
@@ -29,24 +31,25 @@ fn fit(canvas: HTMLCanvasElement, width: Int, height: Int) {
   if canvas.height != height { canvas.height = height }
 }
 
-fn press_key(event: KeyEvent) {
-  event.prevent_default()
-  if not event.repeat { session.press(:key(event.key)) }
-}
-
-fn release_key(event: KeyEvent) { session.release(:key(event.key)) }
-
 view Page() {
-  <main class="dark" on.keydown.space={press_key(event)} on.keyup={release_key(event)}>
-    <canvas
-      role="img"
-      aria-label="A frayed rope and a needle"
-      on.mount={await animate(element)}
-      on.pointerdown={if event.button == 0 { session.press(:pointer(event.id)) }}
-      on.pointermove={}
-      on.pointerup={session.release(:pointer(event.id))}
-      on.pointercancel={session.interrupt()}
-      on.contextmenu.prevent={}
-    ></canvas>
+  live caption = session.game.challenge().map(challenge => words.caption(session.game, challenge))
+
+  <main
+    class="dark"
+    on.keydown={if event.key == " " and @caption is not none { controls.press_key(event) }}
+    on.keyup={controls.release_key(event)}
+  >
+    <header>
+      <h1>"The Giant’s Needle"</h1>
+      if @caption is not none { <controls.Tally/> }
+    </header>
+    <controls.HoldArea class="scene">
+      <canvas
+        role="img"
+        aria-label="A giant aims a frayed rope at a needle's eye"
+        on.mount={await animate(element)}
+      ></canvas>
+      if @caption is some(caption) { <controls.Controls caption={caption}/> }
+    </controls.HoldArea>
   </main>
 }

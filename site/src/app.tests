@@ -5,7 +5,7 @@ import ./needle { landing }
 with test_tabs
 
 test "the chalk rings turn green where the tips would land, and only at the right twist" {
-  tab = open_game()
+  tab = open_game(is_full_size: true)
   needle = needle_at(0)
   tips = needle.bundle.map(strand => landing(strand, needle.sweet_spot))
   expect not tips.any(tip => is_green(color_on_needle(tab, tip.x, tip.y)))
@@ -15,7 +15,7 @@ test "the chalk rings turn green where the tips would land, and only at the righ
 }
 
 test "after a late release, a cross marks each strand that struck the steel, and no other" {
-  tab = open_game()
+  tab = open_game(is_full_size: true)
   hold_for(tab, 3500)
   wait(600ms)
   needle = needle_at(0)

@@ -1,14 +1,17 @@
 // Ways for page tests to play, and to read the picture.
-import test_tabs { BrowserTab, TestColor, css, open_tab, wait }
+import test_tabs { BrowserTab, TestColor, css, open_blank_tab, wait }
 import ./needle { Needle }
 import ./rope { Yarn }
 import ./smithy
 
-// Opens rope 7, with a frame every 50 ms so that a whole game is quick to play.
-pub fn open_game() -> BrowserTab {
-  tab = open_tab("/?rope=7")
+// Opens rope 7. A small window with a frame every 50 ms makes a
+// whole game quick to play.
+pub fn open_game(is_full_size: Bool = false) -> BrowserTab {
+  tab = open_blank_tab()
+  if not is_full_size { tab.resize(320, 480) }
+  tab.visit("/?rope=7")
   tab.set_frame_rate(20)
-  wait(1s)
+  wait(500ms)
   tab
 }
 
@@ -32,3 +35,14 @@ pub fn hold_for(tab: BrowserTab, ms: Int) {
   wait(Duration.from_ms(ms))
   tab.key_up("space")
 }
+
+// Holds for a time, and waits for the rope to land.
+pub fn thrust_after(tab: BrowserTab, ms: Int) {
+  hold_for(tab, ms)
+  wait(500ms)
+}
+
+pub fn wait_for_next_needle() { wait(2600ms) }
+
+pub fn caption(tab: BrowserTab) -> List<Text> { tab.texts(css(".controls [role=status] > *")) }
+pub fn strain(tab: BrowserTab) -> Text { tab.attribute(css("progress"), "value") else "none" }

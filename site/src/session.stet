@@ -25,6 +25,10 @@ pub fn release(by: Holder) {
   @game.release()
 }
 
+pub fn cancel(by: Holder) {
+  if @holder == by { interrupt() }
+}
+
 pub fn interrupt() {
   @holder = none
   @game.interrupt()

@@ -1,0 +1,92 @@
+.controls {
+  position: absolute;
+  bottom: 1rem;
+  left: 47%;
+  translate: -50%;
+  display: grid;
+  grid-template-columns: 1fr auto;
+  gap: 0.5rem 1.1rem;
+  align-items: center;
+  width: min(31rem, 100% - 1.5rem);
+  padding: 0.8rem 1.1rem 0.9rem;
+  border: 1px solid rgb(248 236 210 / 0.16);
+  border-radius: 1rem;
+  background: var(--plaque);
+}
+
+[role=status] { grid-column: 1 / -1 }
+
+h2 { font-family: var(--font-heading); font-size: 1.4rem; line-height: 1.25 }
+
+[role=status] p { margin-top: 0.1rem; color: var(--faded); font-size: 0.92rem; line-height: 1.3 }
+
+.strain { display: flex; gap: 0.5rem; align-items: center; color: var(--faded); font-size: 0.78rem }
+
+progress {
+  --fill: var(--hemp);
+  flex: 1;
+  width: 0;
+  height: 0.8rem;
+  overflow: hidden;
+  border: 0;
+  border-radius: 1rem;
+  background: #35344f;
+  appearance: none;
+}
+
+.high progress { --fill: var(--madder) }
+progress::-webkit-progress-bar { background: none }
+progress::-webkit-progress-value {
+  background: repeating-linear-gradient(120deg, var(--fill) 0 7px, rgb(0 0 0 / 0.4) 7px 9px), var(--fill);
+  height: 0.8rem;
+  transition: none;
+}
+progress::-moz-progress-bar { background: var(--fill) }
+
+button { min-height: 2.7rem; font-weight: 700; touch-action: none }
+button.held { translate: 0 2px; filter: brightness(0.85) }
+
+kbd { border: 1px solid rgb(0 0 0 / 0.35); background: none; color: inherit; font-size: 0.7rem }
+
+.tally { display: grid; gap: 0.35rem; color: var(--faded); font-size: 0.9rem }
+
+ol { display: flex; gap: 0.3rem; margin: 0; padding: 0; list-style: none }
+
+li {
+  display: grid;
+  place-items: center;
+  width: 1.8rem;
+  height: 1.8rem;
+  margin: 0;
+  border: 2px dashed rgb(248 236 210 / 0.3);
+  border-radius: 50%;
+  font-size: 0.85rem;
+  font-weight: 700;
+}
+
+li[aria-current=true] { border-color: var(--hemp) }
+li.sewn { border: 0; background: var(--hemp); color: var(--night) }
+li.empty-seam { background: var(--madder) }
+
+@media (hover: none), (max-width: 480px) {
+  kbd { display: none }
+}
+
+/* This keeps the plaque from jumping as its words change. */
+@media (max-width: 520px) {
+  [role=status] p { min-height: 2lh }
+}
+
+@media (max-aspect-ratio: 1) {
+  .controls { bottom: 0.75rem; left: 50% }
+  .tally { display: flex; gap: 0.7rem; align-items: center }
+}
+
+/* On a phone that's held sideways, the plaque has to leave the needle's eye clear. */
+@media (max-height: 520px) and (min-aspect-ratio: 1) {
+  .controls { bottom: 0.4rem; left: 0.4rem; translate: 0; gap: 0.2rem 0.8rem; width: 56%; padding: 0.4rem 0.7rem }
+  h2 { font-size: 1rem }
+  [role=status] p { font-size: 0.78rem }
+  button { min-height: 1.9rem; padding-block: 0 }
+  li { width: 1.4rem; height: 1.4rem; font-size: 0.7rem }
+}

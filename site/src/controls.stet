@@ -1,0 +1,74 @@
+// The caption, the strain bar and the button, which lie over the picture while there's a needle.
+import ./rope { kink_twist }
+import ./session
+import ./smithy { needle_count }
+import ./words
+
+pub fn press_key(event: KeyEvent) {
+  event.prevent_default()
+  if not event.repeat { session.press(:key(event.key)) }
+}
+
+pub fn release_key(event: KeyEvent) { session.release(:key(event.key)) }
+
+// A press anywhere in this twists the rope. With a handler for moves, it goes on hearing the
+// pointer when that strays outside it.
+pub view HoldArea(children: view(), ...div) {
+  <div
+    on.pointerdown={if event.button == 0 { session.press(:pointer(event.id)) }}
+    on.pointermove={}
+    on.pointerup={session.release(:pointer(event.id))}
+    on.pointercancel={session.cancel(:pointer(event.id))}
+    on.contextmenu.prevent={}
+    ...
+  >
+    children()
+  </div>
+}
+
+pub view Controls(caption: words.Caption) {
+  live strain = session.game.twist() * 100 / kink_twist
+
+  <div class="controls">
+    <div role="status">
+      <h2>{caption.headline}</h2>
+      <p>{caption.detail}</p>
+    </div>
+    <div class="strain" class.high={@strain >= 80}>
+      <span aria-hidden="true">"Strain"</span>
+      <progress aria-label="Strain" max="100" value={@strain}></progress>
+      <span aria-hidden="true">"Kink"</span>
+    </div>
+    <button
+      id="twist"
+      class="primary"
+      class.held={session.game.is_held}
+      on.keydown.enter={press_key(event)}
+    >
+      "Hold to twist"
+      <kbd aria-hidden="true">"Space"</kbd>
+    </button>
+  </div>
+}
+
+// The seams so far, and the strands that are left for the rest.
+pub view Tally() {
+  <div class="tally">
+    <ol aria-label="Seams">
+      for index in 0..needle_count {
+        if session.game.mending.seams.get(index) is some(seam) {
+          <li
+            class="sewn"
+            class.empty-seam={seam.yarns.is_empty()}
+            aria-label={words.thickness(seam)}
+          >
+            if seam.is_kinked { "×" } else { "{seam.yarns.size}" }
+          </li>
+        } else {
+          <li aria-current={index + 1 == session.game.needle_number()} aria-label="not sewn"></li>
+        }
+      }
+    </ol>
+    <p>"{words.strands(session.game.mending.survivors.size)} left"</p>
+  </div>
+}

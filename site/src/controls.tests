@@ -1,0 +1,107 @@
+import test_tabs { css, role, wait }
+import ./helpers { caption, hold_for, open_game, strain, thrust_after, wait_for_next_needle }
+
+with test_tabs
+
+// The sweet spots of rope 7 begin 2939, 3286 and 3335.
+
+const first_advice = "Hold to twist the rope. Let go when every chalk ring is green."
+
+test "a well-timed hold of Space threads the whole rope, and brings up the next needle" {
+  tab = open_game()
+  expect caption(tab) == ["Needle 1 of 6: the toadstool", first_advice]
+  thrust_after(tab, 2950)
+  expect caption(tab) == ["All 12 strands are through!", "Not one touched the steel."]
+  wait_for_next_needle()
+  expect caption(tab) == ["Needle 2 of 6: the fish", first_advice]
+  expect tab.texts(css("li.sewn")) == ["12"] and strain(tab) == "0"
+}
+
+test "a miss says how late or early it was, and only the survivors go on" {
+  tab = open_game()
+  thrust_after(tab, 3500)
+  expect caption(tab) == ["8 passed, 4 peeled off", "You let go 0.56 seconds late."]
+  expect tab.is_visible("8 strands left")
+  wait_for_next_needle()
+  thrust_after(tab, 3100)
+  expect caption(tab) == ["4 passed, 4 peeled off", "You let go 0.19 seconds early."]
+  expect tab.texts(css("li.sewn")) == ["8", "4"] and tab.is_visible("4 strands left")
+}
+
+test "the rope kinks when the strain bar fills, and letting go afterward does nothing" {
+  tab = open_game()
+  tab.key_down("space")
+  wait(2500ms)
+  expect strain(tab) == "50"
+  wait(2500ms)
+  expect strain(tab) == "100" and caption(tab)[0] == "Kinked!"
+  tab.key_repeat("space")
+  wait(3s)
+  tab.key_repeat("space")
+  wait(500ms)
+  tab.key_up("space")
+  wait(500ms)
+  expect caption(tab)[0] == "Needle 2 of 6: the fish" and strain(tab) == "0"
+  expect tab.texts(css("li.sewn")) == ["×"] and tab.is_visible("12 strands left")
+}
+
+test "a click costs nothing, and says to keep holding" {
+  tab = open_game()
+  tab.click("Hold to twist")
+  wait(1s)
+  expect caption(tab)[1] == "Keep holding. A tap won't twist a ship's rope."
+  expect tab.count(css("li.sewn")) == 0
+}
+
+test "the mouse can hold the button, and let go somewhere else" {
+  tab = open_game()
+  tab.hover("Hold to twist")
+  tab.pointer_down()
+  wait(2950ms)
+  tab.point_at(css("h1"), 5, 5)
+  tab.pointer_up()
+  wait(500ms)
+  expect caption(tab)[0] == "All 12 strands are through!"
+}
+
+test "Enter holds the button when it has the focus" {
+  tab = open_game()
+  tab.focus("Hold to twist")
+  tab.key_down("enter")
+  wait(2950ms)
+  tab.key_up("enter")
+  wait(500ms)
+  expect caption(tab)[0] == "All 12 strands are through!"
+}
+
+test "a second finger or a key doesn't let go for the first finger" {
+  tab = open_game()
+  tab.finger_down(role(:img), 100, 200)
+  wait(1s)
+  tab.finger_down(role(:img), 200, 200, finger: 2)
+  tab.finger_up(finger: 2)
+  hold_for(tab, 1950)
+  expect strain(tab) == "59"
+  tab.finger_up()
+  wait(500ms)
+  expect caption(tab)[0] == "All 12 strands are through!"
+}
+
+test "a canceled touch or a hidden tab lets the rope go slack, and costs nothing" {
+  tab = open_game()
+  tab.finger_down(role(:img), 100, 200)
+  wait(1s)
+  tab.cancel_touch()
+  wait(500ms)
+  expect strain(tab) == "0"
+
+  tab.key_down("space")
+  wait(1s)
+  expect strain(tab) == "20"
+  tab.hide()
+  wait(10s)
+  tab.show()
+  tab.key_up("space")
+  wait(1s)
+  expect strain(tab) == "0" and caption(tab)[0] == "Needle 1 of 6: the toadstool"
+}

@@ -1,0 +1,57 @@
+// What the page says about the game.
+import ./mending { Seam }
+import ./needle { Needle, Threading }
+import ./play { Play }
+import ./smithy { Challenge, needle_count }
+
+pub data Caption { headline: Text, detail: Text }
+
+pub fn caption(game: Play, challenge: Challenge) -> Caption {
+  match game.phase {
+    :landed(_, threading) => Caption {
+      headline: outcome(threading),
+      detail: timing(challenge.needle, threading),
+    }
+    :kinked(_) => Caption {
+      headline: "Kinked!",
+      detail: "That seam is lost. Let go before the strain bar fills.",
+    }
+    else => Caption {
+      headline: "Needle {game.needle_number()} of {needle_count}: the {challenge.motif.name}",
+      detail: if game.was_tapped {
+        "Keep holding. A tap won't twist a ship's rope."
+      } else {
+        advice(challenge)
+      },
+    }
+  }
+}
+
+fn advice(challenge: Challenge) -> Text {
+  if challenge.chalked >= challenge.needle.bundle.size {
+    "Hold to twist the rope. Let go when every chalk ring is green."
+  } else if challenge.chalked > 0 {
+    "The chalk is running out, and marks only {strands(challenge.chalked)}. Watch the spots too."
+  } else {
+    "No chalk left. The rope unwinds as it flies, so let go just after the spots line up."
+  }
+}
+
+fn outcome(threading: Threading) -> Text {
+  (passed, peeled) = (threading.passed.size, threading.peeled.size)
+  if peeled > 0 { return "{passed} passed, {peeled} peeled off" }
+  if passed == 1 { "The last strand is through!" } else { "All {passed} strands are through!" }
+}
+
+fn timing(needle: Needle, threading: Threading) -> Text {
+  if threading.peeled.is_empty() { return "Not one touched the steel." }
+  late_ms = threading.release - needle.sweet_spot
+  seconds = (F64(late_ms.abs()) / 1000.0).to_fixed(2)
+  "You let go {seconds} seconds {if late_ms > 0 { "late" } else { "early" }}."
+}
+
+pub fn strands(count: Int) -> Text { count.with_noun("strand", "strands") }
+
+pub fn thickness(seam: Seam) -> Text {
+  if seam.is_kinked { "kinked" } else { strands(seam.yarns.size) }
+}
