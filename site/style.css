@@ -5,7 +5,7 @@
 :root {
   --font-heading: "Iowan Old Style", "Palatino Linotype", Palatino, Georgia, "Liberation Serif", serif;
   --night: #12142b;
-  --plaque: rgb(14 15 32 / 0.9);
+  --plaque: rgb(14 15 32 / 0.96);
   --cream: #f8ecd2;
   --faded: #c9c0cf;
   --hemp: #e9b44c;

@@ -1,5 +1,5 @@
-import test_tabs { wait }
-import ./helpers { color_on_needle, hold_for, is_green, is_red, needle_at, open_game }
+import test_tabs { TestColor, wait }
+import ./helpers { color_on_needle, hold_for, is_green, is_open, is_red, needle_at, open_game }
 import ./needle { landing }
 
 with test_tabs
@@ -25,4 +25,32 @@ test "after a late release, a cross marks each strand that struck the steel, and
     tip = landing(strand, 3500)
     expect is_red(color_on_needle(tab, tip.x + 7, tip.y)) == threading.peeled.has(strand)
   }
+}
+
+test "the eye that's drawn is the eye that the rules use" {
+  set_time_limit(2m)
+  tab = open_game(is_full_size: true)
+
+  // A kink clears the marks from the needle.
+  hold_for(tab, 5100)
+  eye = needle_at(0).eye
+  for y in -150..=150 by 25 {
+    for x in -125..=125 by 25 {
+      is_on_edge = [(2, 0), (-2, 0), (0, 2), (0, -2)].any(((right, down)) => {
+        eye.is_open_at(x + right, y + down) != eye.is_open_at(x, y)
+      })
+
+      if not is_on_edge {
+        expect is_open(color_on_needle(tab, x, y)) == eye.is_open_at(x, y)
+      }
+    }
+  }
+}
+
+test "a spot in each strand's color shows where its tip points" {
+  tab = open_game(is_full_size: true)
+  bundle = needle_at(0).bundle
+  (red, teal) = (bundle[7].tip_at(0), bundle[4].tip_at(0))
+  expect color_on_needle(tab, red.x, red.y) == TestColor { r: 225, g: 91, b: 71, a: 255 }
+  expect color_on_needle(tab, teal.x, teal.y) == TestColor { r: 74, g: 181, b: 177, a: 255 }
 }

@@ -26,7 +26,7 @@ progress {
   --fill: var(--hemp);
   flex: 1;
   width: 0;
-  height: 0.8rem;
+  height: 0.5rem;
   overflow: hidden;
   border: 0;
   border-radius: 1rem;
@@ -38,7 +38,6 @@ progress {
 progress::-webkit-progress-bar { background: none }
 progress::-webkit-progress-value {
   background: repeating-linear-gradient(120deg, var(--fill) 0 7px, rgb(0 0 0 / 0.4) 7px 9px), var(--fill);
-  height: 0.8rem;
   transition: none;
 }
 progress::-moz-progress-bar { background: var(--fill) }
@@ -60,6 +59,7 @@ li {
   margin: 0;
   border: 2px dashed rgb(248 236 210 / 0.3);
   border-radius: 50%;
+  background: rgb(14 15 32 / 0.6);
   font-size: 0.85rem;
   font-weight: 700;
 }

@@ -26,7 +26,8 @@ pub fn color_on_needle(tab: BrowserTab, x: Int, y: Int) -> TestColor {
   tab.color_at(css("canvas"), F64(935 + x), F64(335 + y))
 }
 
-pub fn is_open(color: TestColor) -> Bool { color == TestColor { r: 11, g: 13, b: 24, a: 255 } }
+// Steel is paler than anything that shows through the eye.
+pub fn is_open(color: TestColor) -> Bool { color.b < 100 }
 pub fn is_green(color: TestColor) -> Bool { color == TestColor { r: 31, g: 143, b: 86, a: 255 } }
 pub fn is_red(color: TestColor) -> Bool { color == TestColor { r: 217, g: 47, b: 60, a: 255 } }
 

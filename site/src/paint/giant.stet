@@ -26,7 +26,7 @@ pub fn draw_giant(pen: Pen, mood: Mood, gaze: Vector, seconds: F64) {
   breath = 3.0 * (seconds * 1.4).sin()
   placed(pen, at(0, breath + 14.0 * mood.squint), 0.05 * mood.squint - 0.04 * mood.smile, () => {
     draw_head(pen, mood)
-    is_blinking = seconds.floor_mod(4.3) > 4.16
+    is_blinking = mood.squint < 0.1 and seconds.floor_mod(4.3) > 4.16
     draw_eye(pen, at(-72, -8), if is_blinking { 1.0 } else { mood.squint }, gaze)
     draw_eye(pen, at(72, -8), if is_blinking { 1.0 } else { 0.0 }, gaze)
     draw_brow(pen, -1, mood.frown + 0.5 * mood.squint)
@@ -39,10 +39,10 @@ pub fn draw_giant(pen: Pen, mood: Mood, gaze: Vector, seconds: F64) {
 fn draw_coat(pen: Pen) {
   ink_path(
     pen,
-    "M-150 130C-300 160-370 250-390 420L-440 1400H440L390 420C370 250 300 160 150 130Z",
+    "M-150 130C-300 160-370 250-390 420L-470 1600H470L390 420C370 250 300 160 150 130Z",
     "#1b3a44",
   )
-  stroke_path(pen, "M-290 330L-300 900M290 330L300 900M0 420V1400", 4, "#132a34")
+  stroke_path(pen, "M-290 330L-300 900M290 330L300 900M0 420V1600", 4, "#132a34")
 }
 
 fn draw_head(pen: Pen, mood: Mood) {
@@ -55,9 +55,7 @@ fn draw_head(pen: Pen, mood: Mood) {
 
   stroke_path(pen, "M-198 56a17 19 0 1 0 10 6", 6, "#d9a842")
   ink_path(pen, "M-172-120H172V150H-172Z", skin)
-  for x in [-108.0, 108.0] {
-    fill_disc(pen, at(x, 56), 42, "rgb(214 66 58 / {(0.16 + 0.55 * mood.flush).to_fixed(2)})")
-  }
+  for x in [-108.0, 108.0] { fill_disc(pen, at(x, 56), 42, blush(mood)) }
 
   draw_beard(pen)
   draw_cap(pen)
@@ -142,11 +140,13 @@ fn draw_mouth(pen: Pen, mood: Mood) {
 
 fn draw_nose(pen: Pen, mood: Mood) {
   nose = "M-18-4C-20 30-34 40-44 54C-70 66-62 104-32 102C-16 122 16 122 32 102C62 104 70 66 44 54C34 40 20 30 18-4"
-  fill_path(pen, nose, "#c8866a")
-  fill_path(pen, nose, "rgb(214 66 58 / {(0.1 + 0.4 * mood.flush).to_fixed(2)})")
+  fill_path(pen, nose, skin)
+  fill_disc(pen, at(0, 80), 34, blush(mood))
   stroke_path(pen, nose, 4, ink)
   stroke_path(pen, "M10 56q14 6 16 20", 7, "#d8a088")
 }
+
+fn blush(mood: Mood) -> Text { "rgb(214 66 58 / {(0.18 + 0.5 * mood.flush).to_fixed(2)})" }
 
 // Draws the right side of the face as it is, or the left side if `side` is -1.
 fn mirrored(pen: Pen, side: F64, draw: fn()) {

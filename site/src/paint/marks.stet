@@ -9,19 +9,27 @@ import ./dyes { yarn_color }
 import ./pen { Pen, fill_disc, ink, progress, stroke_line, stroke_ring }
 
 const radius = F64(tip_radius)
+const solid_line: List<Int> = []
 const chalk = "#ffffff"
 const success = "#7dffa8"
 const failure = "#d92f3c"
 
 pub fn center_of(tip: Disc) -> Vector { at(F64(tip.x), F64(tip.y)) }
 
-// A spot where each tip points just now.
-pub fn draw_spots(pen: Pen, challenge: Challenge, twist: Twist) {
-  // The spots fade where there's a full set of chalk rings to watch in their place.
-  if challenge.chalked == strand_count {
-    pen.global_alpha = 1.0 - 0.65 * progress(F64(twist), 300, 900)
+// A spot where each tip points just now. While the rope is slack, a sight line joins the two.
+pub fn draw_spots(pen: Pen, challenge: Challenge, twist: Twist, to_tips: Vector) {
+  pen.global_alpha = 0.3 * progress(F64(twist), 900, 0)
+  pen.set_line_dash([1, 9])
+  for strand in challenge.needle.bundle {
+    center = center_of(strand.tip_at(twist))
+    stroke_line(pen, center + to_tips, center, 3, chalk)
   }
 
+  pen.set_line_dash(solid_line)
+
+  // The spots fade where there's a full set of chalk rings to watch in their place.
+  fading = if challenge.chalked == strand_count { progress(F64(twist), 300, 900) } else { 0.0 }
+  pen.global_alpha = 1.0 - 0.65 * fading
   for strand in challenge.needle.bundle {
     center = center_of(strand.tip_at(twist))
     fill_disc(pen, center, radius, ink)

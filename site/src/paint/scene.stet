@@ -18,8 +18,19 @@ pub fn draw(pen: Pen, game: Play, window_size: Vector, sharpness: F64, seconds: 
   pen.set_transform(scale, 0, 0, scale, corner.x, corner.y)
   pen.line_cap = :round
   pen.line_join = :round
+  draw_backdrop(pen, stage, game, seconds)
+  if game.challenge() is some(challenge) {
+    draw_work(pen, stage, game, challenge, () => {
+      pen.set_transform(scale, 0, 0, scale, corner.x, corner.y)
+      draw_backdrop(pen, stage, game, seconds)
+    })
+  }
+}
+
+fn draw_backdrop(pen: Pen, stage: Stage, game: Play, seconds: F64) {
   draw_harbor(pen, stage, seconds)
-  gaze = polar((stage.eye - stage.face).angle(), 1)
-  placed(pen, stage.face, 0, () => draw_giant(pen, mood_of(game), gaze, seconds))
-  if game.challenge() is some(challenge) { draw_work(pen, stage, game, challenge) }
+  placed(pen, stage.face, 0, () => {
+    pen.scale(stage.giant_scale, stage.giant_scale)
+    draw_giant(pen, mood_of(game), polar((stage.eye - stage.face).angle(), 1), seconds)
+  })
 }

@@ -9,6 +9,7 @@ pub data Stage {
   tips: Vector,
   grip: Vector,
   face: Vector,
+  giant_scale: F64,
   moon: Vector,
   horizon: F64,
   lighthouse_x: F64,
@@ -22,6 +23,7 @@ const wide = Stage {
   tips: at(545, 480),
   grip: at(195, 625),
   face: at(510, 165),
+  giant_scale: 1,
   moon: at(1205, 170),
   horizon: 440,
   lighthouse_x: 58,
@@ -29,16 +31,17 @@ const wide = Stage {
 }
 
 const tall = Stage {
-  size: at(620, 1240),
-  eye: at(395, 590),
-  needle_tilt: -0.2,
-  tips: at(275, 800),
-  grip: at(110, 1030),
-  face: at(215, 290),
-  moon: at(540, 190),
-  horizon: 400,
-  lighthouse_x: -170,
-  ship_x: 590,
+  size: at(660, 1350),
+  eye: at(435, 610),
+  needle_tilt: -0.14,
+  tips: at(285, 875),
+  grip: at(35, 1075),
+  face: at(190, 275),
+  giant_scale: 0.74,
+  moon: at(560, 190),
+  horizon: 340,
+  lighthouse_x: -110,
+  ship_x: 600,
 }
 
 // Whichever stage can be drawn larger in a window of this size.

@@ -7,21 +7,17 @@ import ./pen { Pen, fill_path, ink, placed, stroke_path }
 
 const body = "M0-300C130-300 204-170 204-20C204 130 118 330 92 520L30 1700H-30L-92 520C-118 330-204 130-204-20C-204-170-130-300 0-300Z"
 
-pub fn draw_needle(pen: Pen, eye: Eye, tilt: F64) {
+// `draw_beyond` draws what can be seen through the eye.
+pub fn draw_needle(pen: Pen, eye: Eye, tilt: F64, draw_beyond: fn()) {
   placed(pen, Vector {}, tilt, () => draw_body(pen))
 
   // A bevel catches the light below the eye, and is in shade above it.
   fill_holes(pen, eye, at(2, 3), 7, "#dbe7ee")
-  fill_holes(pen, eye, at(-1, -2), 6, "#46566b")
-  fill_holes(pen, eye, Vector {}, 0, "#0b0d18")
-}
-
-// Draws only where the eye is open.
-pub fn through_eye(pen: Pen, eye: Eye, draw: fn()) {
+  fill_holes(pen, eye, at(-1, -2), 6, "#566880")
   pen.save()
   trace_holes(pen, eye, Vector {}, 0)
   pen.clip()
-  draw()
+  draw_beyond()
   pen.restore()
 }
 

@@ -1,7 +1,7 @@
 // The needle and the rope in the giant's hands, through each phase of a turn.
 import browser
 import math { pi }
-import ../needle { Threading, landing }
+import ../needle { landing }
 import ../play { Play, flight_ms, verdict_ms }
 import ../rope { Release, Strand, kink_twist }
 import ../smithy { Challenge }
@@ -9,7 +9,7 @@ import ../vector { Vector, at, polar }
 import ./dyes { yarn_color }
 import ./hands
 import ./marks { center_of }
-import ./pen { Pen, eased, ink, placed, progress, stroke_through }
+import ./pen { Pen, eased, fill_disc, ink, placed, progress, stroke_through }
 import ./stage { Stage }
 import ./steel
 import ./strands { Piece, Pose }
@@ -20,14 +20,13 @@ const pause_ms = 450.0
 // It takes this long for the giant to lower his hands to sew, or to raise them with a new needle.
 const dip_ms = 380.0
 
-pub fn draw_work(pen: Pen, stage: Stage, game: Play, challenge: Challenge) {
+// `draw_backdrop` draws what's behind the work again, to be seen through the eye.
+pub fn draw_work(pen: Pen, stage: Stage, game: Play, challenge: Challenge, draw_backdrop: fn()) {
   pose = pose_of(stage, game)
   placed(pen, at(0, dip(game) * stage.size.y), 0, () => {
-    placed(pen, stage.eye, 0, () => draw_target(pen, stage, game, challenge))
+    placed(pen, stage.eye, 0, () => draw_needle_in_hand(pen, stage, game, challenge, draw_backdrop))
     draw_rope_in_hand(pen, pose, rope_pieces(game, challenge, pose))
-    if game.phase is :landed(_, threading) {
-      placed(pen, stage.eye, 0, () => marks.draw_misses(pen, threading))
-    }
+    placed(pen, stage.eye, 0, () => draw_marks(pen, game, challenge, pose.tips - stage.eye))
   })
 }
 
@@ -42,17 +41,32 @@ fn dip(game: Play) -> F64 {
   share * share
 }
 
-fn draw_target(pen: Pen, stage: Stage, game: Play, challenge: Challenge) {
+fn draw_needle_in_hand(
+  pen: Pen,
+  stage: Stage,
+  game: Play,
+  challenge: Challenge,
+  draw_backdrop: fn(),
+) {
   draw_threaded(pen, stage, game)
   at_needle_grip(pen, stage, () => hands.draw_arm(pen))
-  steel.draw_needle(pen, challenge.needle.eye, stage.needle_tilt)
-  at_needle_grip(pen, stage, () => hands.draw_fingers(pen))
-  if game.phase is :landed(_, _) {
-    steel.through_eye(pen, challenge.needle.eye, () => draw_threaded(pen, stage, game))
-  }
+  steel.draw_needle(pen, challenge.needle.eye, stage.needle_tilt, () => {
+    placed(pen, Vector {}, 0, draw_backdrop)
 
-  if game.phase is :slack(_) | :twisting(_) | :flying(_) {
-    marks.draw_spots(pen, challenge, game.twist())
+    // The view is dimmed, so that the marks stand out against it.
+    fill_disc(pen, Vector {}, 220, "rgb(8 9 22 / 0.4)")
+    draw_threaded(pen, stage, game)
+  })
+
+  at_needle_grip(pen, stage, () => hands.draw_fingers(pen))
+}
+
+// `to_tips` is the step from the needle's eye to the middle of the rope's tips.
+fn draw_marks(pen: Pen, game: Play, challenge: Challenge, to_tips: Vector) {
+  match game.phase {
+    :slack(_) | :twisting(_) | :flying(_) => marks.draw_spots(pen, challenge, game.twist(), to_tips)
+    :landed(_, threading) => marks.draw_misses(pen, threading)
+    :kinked(_) | :finished => return
   }
 
   if game.phase is :twisting(twist) and Release.of(twist) is some(release) {
