@@ -3,6 +3,7 @@ import browser
 import ./controls
 import ./paint/scene
 import ./session
+import ./summary
 import ./vector { at }
 import ./words
 
@@ -46,10 +47,17 @@ view Page() {
     <controls.HoldArea class="scene">
       <canvas
         role="img"
-        aria-label="A giant aims a frayed rope at a needle's eye"
+        aria-label={
+          if @caption is none {
+            "A giant holds up his patch"
+          } else {
+            "A giant aims a frayed rope at a needle's eye"
+          }
+        }
         on.mount={await animate(element)}
       ></canvas>
       if @caption is some(caption) { <controls.Controls caption={caption}/> }
     </controls.HoldArea>
+    if @caption is none { <summary.Summary mending={session.game.mending}/> }
   </main>
 }

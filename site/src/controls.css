@@ -16,9 +16,9 @@
 
 [role=status] { grid-column: 1 / -1 }
 
-h2 { font-family: var(--font-heading); font-size: 1.4rem; line-height: 1.25 }
+h2 { margin: 0; font-family: var(--font-heading); font-size: 1.4rem; line-height: 1.25 }
 
-[role=status] p { margin-top: 0.1rem; color: var(--faded); font-size: 0.92rem; line-height: 1.3 }
+[role=status] p { margin: 0.2rem 0 0; color: var(--faded); font-size: 0.92rem; line-height: 1.3 }
 
 .strain { display: flex; gap: 0.5rem; align-items: center; color: var(--faded); font-size: 0.78rem }
 

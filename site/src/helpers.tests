@@ -47,3 +47,11 @@ pub fn wait_for_next_needle() { wait(2600ms) }
 
 pub fn caption(tab: BrowserTab) -> List<Text> { tab.texts(css(".controls [role=status] > *")) }
 pub fn strain(tab: BrowserTab) -> Text { tab.attribute(css("progress"), "value") else "none" }
+
+// Plays a needle for each of these times.
+pub fn play_holds(tab: BrowserTab, holds: [Int]) {
+  for ms in holds {
+    thrust_after(tab, ms)
+    wait_for_next_needle()
+  }
+}

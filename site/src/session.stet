@@ -13,6 +13,15 @@ var holder: Holder? = none
 fn seed_in_address() -> Seed? { Seed.of(try (try router.query("rope")).to_int()) }
 fn any_seed() -> Seed { 1 + Random.below(99_999) }
 
+pub fn start(seed: Seed) {
+  @game = Play(seed)
+  @holder = none
+  router.replace("?rope={seed}")
+  Window.focus("twist")
+}
+
+pub fn start_new_rope() { start(any_seed()) }
+
 pub fn press(take by: Holder) {
   if @holder is some(other) and other != by { return }
   @holder = by

@@ -1,5 +1,5 @@
 // What the page says about the game.
-import ./mending { Seam }
+import ./mending { Mending, Seam }
 import ./needle { Needle, Threading }
 import ./play { Play }
 import ./smithy { Challenge, needle_count }
@@ -54,4 +54,16 @@ pub fn strands(count: Int) -> Text { count.with_noun("strand", "strands") }
 
 pub fn thickness(seam: Seam) -> Text {
   if seam.is_kinked { "kinked" } else { strands(seam.yarns.size) }
+}
+
+pub fn verdict(mending: Mending) -> Str {
+  if mending.survivors.is_empty() { "Not a strand left" } else { praise(mending.score()) }
+}
+
+table praise(score: Int) -> Str {
+  72      => "A patch for the ages"
+  60..=71 => "Fit for a gale"
+  44..=59 => "Good, stout work"
+  24..=43 => "It’ll hold till Tuesday"
+  else    => "He can feel the draft"
 }

@@ -1,4 +1,5 @@
 // How the giant feels about what's happening.
+import ../mending { perfect_score }
 import ../play { Play, verdict_ms }
 import ../rope { Twist, kink_twist }
 import ./giant { Mood }
@@ -18,7 +19,10 @@ pub fn mood_of(game: Play) -> Mood {
       reaction(game, straining(threading.release), mixed(dismayed, delighted, share * share))
     }
     :kinked(_) => reaction(game, straining(kink_twist), startled)
-    :finished => calm
+    :finished => {
+      share = F64(game.mending.score()) / F64(perfect_score)
+      mixed(calm, mixed(dismayed, delighted, share), eased(progress(F64(game.phase_ms), 300, 900)))
+    }
   }
 }
 

@@ -5,6 +5,7 @@ import ../vector { Vector, polar }
 import ./giant { draw_giant }
 import ./harbor { draw_harbor }
 import ./moods { mood_of }
+import ./patch { draw_patch }
 import ./pen { Pen, placed }
 import ./stage { Stage }
 import ./work { draw_work }
@@ -24,6 +25,8 @@ pub fn draw(pen: Pen, game: Play, window_size: Vector, sharpness: F64, seconds: 
       pen.set_transform(scale, 0, 0, scale, corner.x, corner.y)
       draw_backdrop(pen, stage, game, seconds)
     })
+  } else {
+    draw_patch(pen, stage, game.mending, F64(game.phase_ms))
   }
 }
 

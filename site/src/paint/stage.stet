@@ -8,6 +8,8 @@ pub data Stage {
   needle_tilt: F64,
   tips: Vector,
   grip: Vector,
+  patch: Vector,
+  patch_scale: F64,
   face: Vector,
   giant_scale: F64,
   moon: Vector,
@@ -22,6 +24,8 @@ const wide = Stage {
   needle_tilt: -0.2,
   tips: at(545, 480),
   grip: at(195, 625),
+  patch: at(960, 400),
+  patch_scale: 1,
   face: at(510, 165),
   giant_scale: 1,
   moon: at(1205, 170),
@@ -36,6 +40,8 @@ const tall = Stage {
   needle_tilt: -0.14,
   tips: at(285, 875),
   grip: at(35, 1075),
+  patch: at(365, 640),
+  patch_scale: 0.88,
   face: at(190, 275),
   giant_scale: 0.74,
   moon: at(560, 190),

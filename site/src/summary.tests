@@ -1,0 +1,85 @@
+import math { tau }
+import test_tabs { BrowserTab, css, wait }
+import ./helpers { caption, open_game, play_holds, strain }
+import ./vector { at }
+
+with test_tabs
+
+// How many strands thick the second stitch of a side is drawn, where it lies on the dark denim. A
+// strand is three pixels wide.
+fn drawn_thickness(tab: BrowserTab, side: Int) -> Int {
+  var bright_pixels = 0
+  for along in -40..0 {
+    point = at(960, 400) + at(F64(along), -186).turned(F64(side) * tau / 6.0)
+    color = tab.color_at(css("canvas"), point.x, point.y)
+    if max(color.r, color.g) > 115 { bright_pixels += 1 }
+  }
+
+  (bright_pixels + 1) / 3
+}
+
+test "the finished patch and its list show how thick each seam was" {
+  set_time_limit(5m)
+  tab = open_game()
+  play_holds(tab, [2950, 3400, 5100, 3950, 4100, 4350])
+  expect tab.texts(css(".summary li")) == [
+    "Toadstool 12 strands", "Fish 9 strands", "Trident kinked",
+    "Serpent 5 strands", "Lightning 4 strands", "Coral 3 strands",
+  ]
+  expect tab.texts(css(".summary h2")) == ["It’ll hold till Tuesday"]
+  expect tab.is_visible("Rope No. 7 scored 33 of 72.")
+
+  wait(2500ms)
+  tab.resize(1280, 800)
+  wait(100ms)
+  for (side, strands) in [(0, 12), (1, 9), (3, 5), (4, 4), (5, 3)] {
+    expect drawn_thickness(tab, side) == strands
+  }
+}
+
+test "a perfect game, in which the chalk runs out" {
+  set_time_limit(5m)
+  tab = open_game()
+  play_holds(tab, [2950, 3300])
+  expect caption(tab)[1]
+    == "The chalk is running out, and marks only 6 strands. Watch the spots too."
+  play_holds(tab, [3350, 3800, 4000])
+  expect caption(tab)[1].starts_with("No chalk left.")
+  play_holds(tab, [4450])
+  expect tab.is_visible("A patch for the ages") and tab.is_visible("Rope No. 7 scored 72 of 72.")
+}
+
+test "losing every strand ends the game early, and the same rope can be tried again" {
+  set_time_limit(2m)
+  tab = open_game()
+  play_holds(tab, [400, 400])
+  expect tab.is_visible("Not a strand left")
+  expect tab.texts(css(".summary li"))[1..3] == ["Fish 0 strands", "No rope left"]
+
+  // A Space that was meant for the rope doesn't wipe the result.
+  tab.press("space")
+  expect tab.is_visible("Not a strand left")
+
+  tab.click("Same rope again")
+  expect caption(tab)[0] == "Needle 1 of 6: the toadstool" and tab.is_visible("12 strands left")
+  expect tab.address() == "/?rope=7" and tab.is_focused("Hold to twist")
+}
+
+test "a finger that's still down when the game ends doesn't jam the next rope" {
+  set_time_limit(2m)
+  tab = open_game()
+  play_holds(tab, [400])
+  tab.key_down("space")
+  wait(400ms)
+  tab.key_up("space")
+  wait(1s)
+  tab.finger_down("Hold to twist", 10, 10)
+  wait(2500ms)
+  expect tab.is_visible("Not a strand left")
+  tab.finger_up()
+  tab.click("New rope")
+  expect tab.address() != "/?rope=7"
+  tab.key_down("space")
+  wait(1s)
+  expect strain(tab) == "20"
+}
