@@ -1,11 +1,16 @@
 // The page: a canvas that fills the window, and the words and buttons that lie over it.
 import browser
+import site
+import widgets/toasts
 import ./controls
 import ./paint/scene
 import ./session
 import ./summary
 import ./vector { at }
 import ./words
+
+// With this base, the built page works in any folder of a site.
+const config = site.Config { base: "./" }
 
 fn animate(canvas: HTMLCanvasElement) {
   pen = canvas.get_context("2d") else return
@@ -59,5 +64,6 @@ view Page() {
       if @caption is some(caption) { <controls.Controls caption={caption}/> }
     </controls.HoldArea>
     if @caption is none { <summary.Summary mending={session.game.mending}/> }
+    <toasts.ToastList/>
   </main>
 }

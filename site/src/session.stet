@@ -1,6 +1,7 @@
 // The game that's being played, and who has hold of the button.
 import router
 import ./play { Play }
+import ./records
 import ./smithy { Seed }
 
 pub type Holder = key(Text) | pointer(Int)
@@ -43,7 +44,11 @@ pub fn interrupt() {
   @game.interrupt()
 }
 
-pub fn advance(ms: Size) { @game.advance(ms) }
+pub fn advance(ms: Size) {
+  had_needle = @game.mending.next is not none
+  @game.advance(ms)
+  if had_needle and @game.mending.next is none { records.note_score(@game.mending.score()) }
+}
 
 // A key or a button that's let go in another window is never reported.
 task let_go_on_leaving {

@@ -18,6 +18,8 @@ h2 { margin: 0; font-family: var(--font-heading); font-size: 1.7rem; line-height
 
 p { margin: 0; color: var(--faded) }
 
+strong { color: var(--hemp) }
+
 ol {
   display: grid;
   grid-auto-flow: column;

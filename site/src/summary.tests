@@ -83,3 +83,38 @@ test "a finger that's still down when the game ends doesn't jam the next rope" {
   wait(1s)
   expect strain(tab) == "20"
 }
+
+test "the best score outlasts a reload, and a worse one doesn't replace it" {
+  set_time_limit(3m)
+  tab = open_game()
+  play_holds(tab, [400, 400])
+  expect tab.texts(css(".summary p")) == ["Rope No. 7 scored 2 of 72. That’s your best yet!"]
+
+  tab.reload()
+  wait(500ms)
+  play_holds(tab, [400, 400])
+  expect tab.texts(css(".summary p")) == ["Rope No. 7 scored 2 of 72. Your best is 2."]
+
+  // Another tab does better meanwhile.
+  tab.click("Same rope again")
+  tab.store(:local, "records", `{"best":40}`)
+  play_holds(tab, [400, 400])
+  expect tab.texts(css(".summary p")) == ["Rope No. 7 scored 2 of 72. Your best is 40."]
+}
+
+test "a dare has the score, and a link to the same rope" {
+  tab = open_game()
+  play_holds(tab, [400, 400])
+  tab.click("Dare a friend")
+  dare = tab.copied() else ""
+  expect dare.starts_with("I scored 2 of 72 at The Giant’s Needle.") and dare.ends_with("/?rope=7")
+  expect tab.is_visible("Copied your score and a link to this rope.")
+}
+
+test "a link that's been mangled still gives a rope" {
+  tab = open_game()
+  for rope in ["0", "100000", "seven", ""] {
+    tab.visit("/?rope={rope}")
+    expect caption(tab)[0].starts_with("Needle 1 of 6")
+  }
+}
