@@ -2,10 +2,12 @@
 import browser
 import site
 import widgets/toasts
+import widgets/tooltips
 import ./controls
 import ./paint/scene
 import ./session
 import ./summary
+import ./toolbar
 import ./vector { at }
 import ./words
 
@@ -64,6 +66,8 @@ view Page() {
       if @caption is some(caption) { <controls.Controls caption={caption}/> }
     </controls.HoldArea>
     if @caption is none { <summary.Summary mending={session.game.mending}/> }
+    <toolbar.Toolbar/>
+    <tooltips.Tooltips/>
     <toasts.ToastList/>
   </main>
 }

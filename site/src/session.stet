@@ -1,8 +1,10 @@
 // The game that's being played, and who has hold of the button.
 import router
+import ./cues
 import ./play { Play }
 import ./records
 import ./smithy { Seed }
+import ./sound
 
 pub type Holder = key(Text) | pointer(Int)
 
@@ -27,12 +29,14 @@ pub fn press(take by: Holder) {
   if @holder is some(other) and other != by { return }
   @holder = by
   @game.press()
+  sound.wake()
 }
 
 pub fn release(by: Holder) {
   if @holder != by { return }
   @holder = none
   @game.release()
+  sound.wake()
 }
 
 pub fn cancel(by: Holder) {
@@ -56,4 +60,12 @@ task let_go_on_leaving {
     await Window.wait_for(["blur", "visibilitychange"])
     interrupt()
   }
+}
+
+live cue = cues.cue_of(@game)
+
+task sound_each_cue {
+  restart on @cue
+
+  sound.play(@cue.notes())
 }

@@ -1,0 +1,50 @@
+// Plays notes through the browser's Web Audio.
+import browser
+import storage
+import ./cues { Note }
+
+live muted_setting = storage.slot("muted", false)
+pub live is_muted = @muted_setting.value
+
+var audio: AudioContext? = none
+
+pub fn toggle() { @muted_setting.set(not @is_muted) }
+
+// A browser allows sound only from a press or a release, so this is called for each.
+action wake_audio() {
+  overlap if running
+
+  if @audio is none and window.supports("AudioContext") { @audio = AudioContext() }
+  context = @audio else return
+
+  // The game is whole without sound, so a refusal isn't reported.
+  if context.state != :running { await context.resume() catch _ { return } }
+}
+
+pub fn wake() { if not @is_muted { wake_audio() } }
+
+pub fn play(notes: [Note]) {
+  context = @audio else return
+
+  // Notes that are sent to a sleeping context would all sound at once when it woke.
+  if @is_muted or context.state != :running { return }
+  for note in notes { play_note(context, note) }
+}
+
+fn play_note(context: AudioContext, note: Note) {
+  start = context.current_time + note.delay
+  end = start + note.length
+  tone = OscillatorNode(context, type: if note.is_rough { :sawtooth } else { :triangle })
+  tone.frequency.set_value_at_time(note.hertz, start)
+  tone.frequency.exponential_ramp_to_value_at_time(note.hertz * note.bend, end)
+
+  volume = GainNode(context, gain: 0)
+  volume.gain.set_value_at_time(0, start)
+  volume.gain.linear_ramp_to_value_at_time(note.volume, start + 0.008)
+  volume.gain.exponential_ramp_to_value_at_time(0.0005, end)
+
+  tone.connect(volume)
+  volume.connect(context.destination)
+  tone.start(start)
+  tone.stop(end)
+}

@@ -1,0 +1,25 @@
+import test_tabs { wait }
+import ./helpers { open_game, strain }
+
+with test_tabs
+
+test "the sound stays off after a reload, and its button doesn't twist the rope" {
+  tab = open_game()
+  tab.hover("Turn sound off")
+  tab.pointer_down()
+  wait(500ms)
+  expect strain(tab) == "0"
+  tab.pointer_up()
+  tab.reload()
+  expect tab.is_visible("Turn sound on")
+}
+
+test "Space still twists the rope after a click on the sound button" {
+  tab = open_game()
+  tab.click("Turn sound off")
+  tab.key_down("space")
+  wait(500ms)
+  expect strain(tab) == "10"
+  tab.key_up("space")
+  expect tab.is_visible("Turn sound on")
+}
