@@ -49,3 +49,5 @@ h1 {
   main > header { top: 0.9rem; left: 1rem; gap: 0.5rem }
   h1 { max-width: none; font-size: clamp(1.3rem, 6.4vw, 2.6rem) }
 }
+
+dialog { border-color: rgb(248 236 210 / 0.16); background: #16172e; color: var(--cream) }

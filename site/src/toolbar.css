@@ -1,3 +1,9 @@
 .toolbar { position: fixed; top: 0.6rem; right: 0.7rem; display: flex; gap: 0.2rem }
 
 .toolbar > button { width: 2.6rem; height: 2.6rem; color: var(--cream); font-size: 1.1rem }
+
+h2 { font-family: var(--font-heading); font-size: 1.7rem }
+
+ul { display: grid; gap: 0.5rem; margin-block: 0.8rem; padding-left: 1.2rem }
+
+b { color: var(--hemp) }

@@ -1,4 +1,4 @@
-import test_tabs { wait }
+import test_tabs { role, wait }
 import ./helpers { open_game, strain }
 
 with test_tabs
@@ -22,4 +22,20 @@ test "Space still twists the rope after a click on the sound button" {
   expect strain(tab) == "10"
   tab.key_up("space")
   expect tab.is_visible("Turn sound on")
+}
+
+test "opening the instructions drops the rope, and Space doesn't twist it behind them" {
+  tab = open_game()
+  tab.key_down("space")
+  wait(1s)
+  tab.click("How to play")
+  tab.key_up("space")
+  wait(500ms)
+  tab.key_down("space")
+  wait(500ms)
+  expect tab.is_visible(role(:dialog)) and strain(tab) == "0"
+
+  // There, Space presses the dialog's own button.
+  tab.key_up("space")
+  expect not tab.is_visible(role(:dialog)) and tab.is_visible("12 strands left")
 }
