@@ -1,6 +1,10 @@
-import test_tabs { TestColor, wait }
-import ./helpers { color_on_needle, hold_for, is_green, is_open, is_red, needle_at, open_game }
+import test_tabs { BoundingBox, TestColor, css, wait }
+import ./helpers {
+  color_on_needle, hold_for, is_green, is_open, is_red, needle_at, open_game, play_holds,
+}
 import ./needle { landing }
+import ./paint/stage { Stage }
+import ./vector { at }
 
 with test_tabs
 
@@ -53,4 +57,43 @@ test "a spot in each strand's color shows where its tip points" {
   (red, teal) = (bundle[7].tip_at(0), bundle[4].tip_at(0))
   expect color_on_needle(tab, red.x, red.y) == TestColor { r: 225, g: 91, b: 71, a: 255 }
   expect color_on_needle(tab, teal.x, teal.y) == TestColor { r: 74, g: 181, b: 177, a: 255 }
+}
+
+test "the third needle has chalk rings for only six strands" {
+  set_time_limit(3m)
+  tab = open_game()
+  play_holds(tab, [2950, 3300])
+  tab.key_down("space")
+  wait(3300ms)
+  tab.resize(1280, 800)
+  wait(50ms)
+  tips = needle_at(2).bundle.map(strand => landing(strand, 3350))
+  expect tips.count(tip => is_green(color_on_needle(tab, tip.x, tip.y))) == 6
+}
+
+test "on a phone, held either way, the controls fit and leave the eye clear" {
+  tab = open_game()
+  for (width, height) in [(360, 640), (390, 844), (844, 390)] {
+    tab.resize(width, height)
+    wait(100ms)
+    window = at(F64(width), F64(height))
+    stage = Stage.for_window(window)
+    corner = stage.corner_in(window) + (stage.eye - at(190, 190)) * stage.scale_in(window)
+    side = 380.0 * stage.scale_in(window)
+    controls = tab.bounding_box(css(".controls"))
+    expect not controls.overlaps(BoundingBox {
+      x: corner.x,
+      y: corner.y,
+      width: side,
+      height: side,
+    })
+
+    expect controls.x >= 0.0 and controls.x + controls.width <= window.x
+    expect not tab.overflows_horizontally(css(".controls"))
+  }
+}
+
+test "random clicks and keys don't break the page" {
+  set_time_limit(5m)
+  open_game().run_random_steps(25)
 }

@@ -9,7 +9,11 @@ pub fn press_key(event: KeyEvent) {
   if not event.repeat { session.press(:key(event.key)) }
 }
 
-pub fn release_key(event: KeyEvent) { session.release(:key(event.key)) }
+pub fn release_key(event: KeyEvent) {
+  // Some browsers would also click whichever button has the focus.
+  if session.holder == :key(event.key) { event.prevent_default() }
+  session.release(:key(event.key))
+}
 
 // A press anywhere in this twists the rope. With a handler for moves, it goes on hearing the
 // pointer when that strays outside it.

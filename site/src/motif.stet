@@ -11,7 +11,7 @@ pub type Motif =
   | trident
   | hook
   | serpent
-  | gull
+  | seedling
   | lightning
   | whelk
   | coral
@@ -86,7 +86,7 @@ pub fn Motif.strokes(self) -> List<Stroke> {
       curve(at(0, 0), at(96, 28), at(70, 88), (24, 24), 3),
       curve(at(70, 88), at(24, 154), at(-104, 96), (24, 14), 4),
     ]
-    :gull => [
+    :seedling => [
       curve(at(0, 30), at(-50, -130), at(-140, -40), (26, 14), 5),
       curve(at(0, 30), at(50, -130), at(140, -40), (26, 14), 5),
       line(at(0, 40), at(0, 126), (28, 12), 2),

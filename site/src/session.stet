@@ -11,7 +11,7 @@ pub type Holder = key(Text) | pointer(Int)
 pub var game = Play(seed_in_address() else any_seed())
 
 // Only the key or the finger that took hold can let go, so a stray second one does nothing.
-var holder: Holder? = none
+pub var holder: Holder? = none
 
 fn seed_in_address() -> Seed? { Seed.of(try (try router.query("rope")).to_int()) }
 fn any_seed() -> Seed { 1 + Random.below(99_999) }

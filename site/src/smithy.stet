@@ -21,7 +21,7 @@ const levels = [
   Level { motifs: (:crescent, :fish), turn_ms: 3400, earliest: 3000, clearance: 19, chalk: 12 },
   Level { motifs: (:anchor, :trident), turn_ms: 3200, earliest: 3200, clearance: 18, chalk: 6 },
   Level { motifs: (:hook, :serpent), turn_ms: 3000, earliest: 3500, clearance: 17, chalk: 3 },
-  Level { motifs: (:gull, :lightning), turn_ms: 2900, earliest: 3800, clearance: 17, chalk: 1 },
+  Level { motifs: (:seedling, :lightning), turn_ms: 2900, earliest: 3800, clearance: 17, chalk: 1 },
   Level { motifs: (:whelk, :coral), turn_ms: 2700, earliest: 4200, clearance: 16, chalk: 0 },
 ]
 

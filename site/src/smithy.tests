@@ -54,3 +54,12 @@ test "a tip that passes is within a step of the grid of being inside" (
     }
   }
 }
+
+test "no eye breaks out of the needle's head, which reaches 200 from its middle" (
+  seed: Seed,
+  index: Index,
+) {
+  for hole in challenge(seed, index, whole_rope()).needle.eye.holes {
+    expect F64(hole.x).hypot(F64(hole.y)) + F64(hole.radius) <= 190.0
+  }
+}

@@ -18,10 +18,14 @@ action wake_audio() {
   context = @audio else return
 
   // The game is whole without sound, so a refusal isn't reported.
-  if context.state != :running { await context.resume() catch _ { return } }
+  if context.state != :running {
+    await context.resume() catch _ { return }
+  }
 }
 
-pub fn wake() { if not @is_muted { wake_audio() } }
+pub fn wake() {
+  if not @is_muted { wake_audio() }
+}
 
 pub fn play(notes: [Note]) {
   context = @audio else return

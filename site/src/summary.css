@@ -48,5 +48,6 @@ li::before { content: counter(seam); counter-increment: seam; color: var(--hemp)
   ol { column-gap: 0.8rem; font-size: 0.8rem }
   li { padding: 0.15rem 0 }
   .row { gap: 0.4rem }
-  button { padding-inline: 0.6rem }
+  p { font-size: 0.8rem }
+  button { flex: auto; padding-inline: 0.3rem; font-size: 0.78rem }
 }

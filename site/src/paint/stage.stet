@@ -44,7 +44,7 @@ const tall = Stage {
   patch_scale: 0.88,
   face: at(190, 275),
   giant_scale: 0.74,
-  moon: at(560, 190),
+  moon: at(480, 240),
   horizon: 340,
   lighthouse_x: -110,
   ship_x: 600,
