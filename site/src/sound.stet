@@ -10,21 +10,20 @@ var audio: AudioContext? = none
 
 pub fn toggle() { @muted_setting.set(not @is_muted) }
 
-// A browser allows sound only from a press or a release, so this is called for each.
-action wake_audio() {
+// A browser allows sound only after a key, a click or a finger that lifts. So this is called for
+// each press and each release.
+pub action wake() {
   overlap if running
 
-  if @audio is none and window.supports("AudioContext") { @audio = AudioContext() }
+  if @is_muted or not window.supports("AudioContext") { return }
+  if window.supports("UserActivation") and not window.navigator.user_activation.has_been_active { return }
+  if @audio is none { @audio = AudioContext() }
   context = @audio else return
 
   // The game is whole without sound, so a refusal isn't reported.
   if context.state != :running {
     await context.resume() catch _ { return }
   }
-}
-
-pub fn wake() {
-  if not @is_muted { wake_audio() }
 }
 
 pub fn play(notes: [Note]) {
