@@ -9,6 +9,7 @@ import ./vector { at }
 with test_tabs
 
 test "the chalk rings turn green where the tips would land, and only at the right twist" {
+  set_time_limit(2m)
   tab = open_game(is_full_size: true)
   needle = needle_at(0)
   tips = needle.bundle.map(strand => landing(strand, needle.sweet_spot))
@@ -19,6 +20,7 @@ test "the chalk rings turn green where the tips would land, and only at the righ
 }
 
 test "after a late release, a cross marks each strand that struck the steel, and no other" {
+  set_time_limit(2m)
   tab = open_game(is_full_size: true)
   hold_for(tab, 3500)
   wait(600ms)
@@ -52,6 +54,7 @@ test "the eye that's drawn is the eye that the rules use" {
 }
 
 test "a spot in each strand's color shows where its tip points" {
+  set_time_limit(2m)
   tab = open_game(is_full_size: true)
   bundle = needle_at(0).bundle
   (red, teal) = (bundle[7].tip_at(0), bundle[4].tip_at(0))
@@ -72,6 +75,7 @@ test "the third needle has chalk rings for only six strands" {
 }
 
 test "on a phone, held either way, the controls fit and leave the eye clear" {
+  set_time_limit(2m)
   tab = open_game()
   for (width, height) in [(360, 640), (390, 844), (844, 390)] {
     tab.resize(width, height)

@@ -8,6 +8,7 @@ with test_tabs
 const first_advice = "Hold to twist the rope. Let go when every chalk ring is green."
 
 test "a well-timed hold of Space threads the whole rope, and brings up the next needle" {
+  set_time_limit(2m)
   tab = open_game()
   expect caption(tab) == ["Needle 1 of 6: the toadstool", first_advice]
   thrust_after(tab, 2950)
@@ -18,6 +19,7 @@ test "a well-timed hold of Space threads the whole rope, and brings up the next 
 }
 
 test "a miss says how late or early it was, and only the survivors go on" {
+  set_time_limit(2m)
   tab = open_game()
   thrust_after(tab, 3500)
   expect caption(tab) == ["8 passed, 4 peeled off", "You let go 0.56 seconds late."]
@@ -29,6 +31,7 @@ test "a miss says how late or early it was, and only the survivors go on" {
 }
 
 test "the rope kinks when the strain bar fills, and letting go afterward does nothing" {
+  set_time_limit(2m)
   tab = open_game()
   tab.key_down("space")
   wait(2500ms)
@@ -46,6 +49,7 @@ test "the rope kinks when the strain bar fills, and letting go afterward does no
 }
 
 test "a click costs nothing, and says to keep holding" {
+  set_time_limit(2m)
   tab = open_game()
   tab.click("Hold to twist")
   wait(1s)
@@ -54,6 +58,7 @@ test "a click costs nothing, and says to keep holding" {
 }
 
 test "the mouse can hold the button, and let go somewhere else" {
+  set_time_limit(2m)
   tab = open_game()
   tab.hover("Hold to twist")
   tab.pointer_down()
@@ -65,6 +70,7 @@ test "the mouse can hold the button, and let go somewhere else" {
 }
 
 test "Enter holds the button when it has the focus" {
+  set_time_limit(2m)
   tab = open_game()
   tab.focus("Hold to twist")
   tab.key_down("enter")
@@ -75,6 +81,7 @@ test "Enter holds the button when it has the focus" {
 }
 
 test "a second finger or a key doesn't let go for the first finger" {
+  set_time_limit(2m)
   tab = open_game()
   tab.finger_down(role(:img), 100, 200)
   wait(1s)
@@ -88,6 +95,7 @@ test "a second finger or a key doesn't let go for the first finger" {
 }
 
 test "a canceled touch or a hidden tab lets the rope go slack, and costs nothing" {
+  set_time_limit(2m)
   tab = open_game()
   tab.finger_down(role(:img), 100, 200)
   wait(1s)

@@ -88,7 +88,9 @@ pub fn Play.advance(edit self, frame_ms: Size) {
   }
 
   // Only a kink or a landing changes the patch.
-  claim identical(@mending, old @mending) or @phase is :kinked(_) | :landed(_, _)
+  claim identical(@mending, old @mending)
+    or (old @phase is :twisting(_) and @phase is :kinked(_))
+    or (old @phase is :flying(_) and @phase is :landed(_, _))
 
   ms = min(frame_ms, longest_frame_ms)
   @phase_ms += ms

@@ -16,7 +16,10 @@ pub action wake() {
   overlap if running
 
   if @is_muted or not window.supports("AudioContext") { return }
-  if window.supports("UserActivation") and not window.navigator.user_activation.has_been_active { return }
+  if window.supports("UserActivation") and not window.navigator.user_activation.has_been_active {
+    return
+  }
+
   if @audio is none { @audio = AudioContext() }
   context = @audio else return
 

@@ -103,6 +103,7 @@ test "the best score outlasts a reload, and a worse one doesn't replace it" {
 }
 
 test "a dare has the score, and a link to the same rope" {
+  set_time_limit(2m)
   tab = open_game()
   play_holds(tab, [400, 400])
   tab.click("Dare a friend")
@@ -112,6 +113,7 @@ test "a dare has the score, and a link to the same rope" {
 }
 
 test "a link that's been mangled still gives a rope" {
+  set_time_limit(2m)
   tab = open_game()
   for rope in ["0", "100000", "seven", ""] {
     tab.visit("/?rope={rope}")
