@@ -26,9 +26,9 @@ These are only tested.
 - Where a tip is at each twist, and how far the rope unwinds. The proofs above take those two formulas as given.
 - That a landing is judged at the twist where you let go, and that keys, mice and fingers work the button as they should.
 - That no eye is so wide that timing doesn't matter, and that a passing tip is within a step of being inside between the grid's points too.
-- What's shown: the eye, the spots, the rings, the crosses and the stitches are read back from the canvas's pixels, and the captions, scores and lists from the page.
+- What's shown: the eye, the rings, the crosses, the stitches and a sample of the spots and tips are read back from the canvas's pixels, and the captions, scores and lists from the page.
 
-The rope's own drawing, the giant and the numbers on the canvas were only looked at. The notes of the sounds are tested, but nobody has listened to them.
+The rest of the rope, the giant and the numbers on the canvas were only looked at. The notes of the sounds are tested, but nobody has listened to them.
 
 ## Where the brief was silent
 

@@ -17,6 +17,11 @@ test "the chalk rings turn green where the tips would land, and only at the righ
   tab.key_down("space")
   wait(Duration.from_ms(needle.sweet_spot + 25))
   expect tips.all(tip => is_green(color_on_needle(tab, tip.x, tip.y)))
+
+  // At a twist of 3500, four strands would miss.
+  wait(Duration.from_ms(3500 - needle.sweet_spot - 25))
+  late_tips = needle.bundle.map(strand => landing(strand, 3500))
+  expect late_tips.count(tip => is_green(color_on_needle(tab, tip.x, tip.y))) == 8
 }
 
 test "after a late release, a cross marks each strand that struck the steel, and no other" {
@@ -53,13 +58,19 @@ test "the eye that's drawn is the eye that the rules use" {
   }
 }
 
-test "a spot in each strand's color shows where its tip points" {
+test "a strand's tip and its spot on the needle move together as the rope twists" {
   set_time_limit(2m)
   tab = open_game(is_full_size: true)
   bundle = needle_at(0).bundle
-  (red, teal) = (bundle[7].tip_at(0), bundle[4].tip_at(0))
+  tab.key_down("space")
+  wait(250ms)
+  (red, teal) = (bundle[7].tip_at(250), bundle[4].tip_at(250))
   expect color_on_needle(tab, red.x, red.y) == TestColor { r: 225, g: 91, b: 71, a: 255 }
   expect color_on_needle(tab, teal.x, teal.y) == TestColor { r: 74, g: 181, b: 177, a: 255 }
+
+  // The rope's own tips are around (545, 480). This looks just below the sight line.
+  on_rope = tab.color_at(css("canvas"), F64(545 + red.x), F64(485 + red.y))
+  expect on_rope == TestColor { r: 231, g: 123, b: 106, a: 255 }
 }
 
 test "the third needle has chalk rings for only six strands" {
