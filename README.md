@@ -34,6 +34,7 @@ The rest of the rope, the giant and the numbers on the canvas were only looked a
 
 - Five seconds of twisting throws a kink. That costs the seam but no strands, since the rope never sets out.
 - A hold of under 0.3 seconds is a tap, and thrusts nothing. Nor does a hold that's broken by leaving the window, a canceled touch or opening the instructions.
+- Each hold starts from no twist, even if the rope is still unwinding from the last one.
 - The rope frays afresh for each needle. An eye is one of twelve motifs, with a seat drilled for each strand that's left.
 - A rope's number decides its needles, so `?rope=7` is the same for everyone. The browser keeps your best score and whether the sound is off.
 

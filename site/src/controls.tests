@@ -113,3 +113,18 @@ test "a canceled touch or a hidden tab lets the rope go slack, and costs nothing
   wait(1s)
   expect strain(tab) == "0" and caption(tab)[0] == "Needle 1 of 6: the toadstool"
 }
+
+// A hidden tab has no frames, so the rope hasn't unwound when the player comes back.
+test "a tap on coming back to the tab doesn't thrust the rope that was dropped" {
+  set_time_limit(2m)
+  tab = open_game()
+  tab.key_down("space")
+  wait(2s)
+  tab.hide()
+  wait(10s)
+  tab.show()
+  tab.key_up("space")
+  thrust_after(tab, 100)
+  expect caption(tab)
+    == ["Needle 1 of 6: the toadstool", "Keep holding. A tap won't twist a ship's rope."]
+}

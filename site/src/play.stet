@@ -52,9 +52,11 @@ pub fn Play.press(edit self) {
   claim identical(@mending, old @mending)
 
   @is_held = true
-  if @phase is :slack(twist) {
+  if @phase is :slack(_) {
     @was_tapped = false
-    @enter(:twisting(twist))
+
+    // Twist that's left from an earlier hold would make a tap thrust, or bring the kink early.
+    @enter(:twisting(0))
   }
 }
 

@@ -49,6 +49,26 @@ test "an interrupted hold lets the rope go slack" {
   expect play.phase == :slack(0) and play.mending.seams.is_empty()
 }
 
+test "two quick taps don't add up to a thrust" {
+  var play = Play(7)
+  for _ in 0..2 {
+    hold(edit play, 290)
+    play.release()
+    pass(edit play, 20)
+  }
+
+  pass(edit play, 1000)
+  expect play.phase == :slack(0) and play.mending.seams.is_empty()
+}
+
+test "a hold that follows a broken one has its full five seconds" {
+  var play = Play(7)
+  hold(edit play, 4900)
+  play.interrupt()
+  hold(edit play, 4990)
+  expect play.phase == :twisting(4990)
+}
+
 test "a press during the verdict starts the next twist, if it's still held" {
   var play = Play(7)
   hold(edit play, 5000)
