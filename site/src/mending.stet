@@ -23,9 +23,18 @@ pub type Mending {
   claim (@next is none) == (@seams.size == needle_count or @survivors.is_empty())
   // The next eye is shaped for just the strands that are left.
   claim if @next is some(next) { next.needle.bundle.map(strand => strand.yarn) == @survivors }
+  // It depends on nothing but those strands, the rope's number and how many needles came before.
+  claim identical(@next, next_challenge(@seed, @seams.size, @survivors))
+  // No seam is thicker than the whole rope.
+  claim every seam in @seams { seam.yarns.size <= 12 }
+  // The rope stays the same, and a strand that has peeled off never comes back.
+  claim every pub method {
+    @seed == old @seed and every yarn in @survivors { (old @survivors).has(yarn) }
+  }
 
 pub fn Mending.new(seed: Seed) -> Mending {
   claim result.seed == seed and result.seams.is_empty() and result.survivors.size == strand_count
+  claim result.survivors == range_list(0, 12) and result.score() == 0
 
   survivors: List<Yarn> = List.filled_by(strand_count, yarn => yarn)
   Mending { seed, survivors, next: next_challenge(seed, 0, survivors) }
@@ -46,6 +55,7 @@ pub fn Mending.thrust(edit self, release: Release) -> Threading {
 
   claim @survivors == result.passed.map(strand => strand.yarn)
   claim @peeled_count == old @peeled_count + result.peeled.size
+  claim @score() == old @score() + result.passed.size
 
   next = @next else panic("the patch is finished")
   threading = next.needle.thread(release)
@@ -59,7 +69,7 @@ pub fn Mending.thrust(edit self, release: Release) -> Threading {
 // A kinked rope never sets out, so it costs the seam but no strands.
 pub fn Mending.kink(edit self) {
   require @next is not none
-  claim @survivors == old @survivors
+  claim @survivors == old @survivors and @score() == old @score()
   claim if old @next is some(next) {
     @seams == old @seams + [Seam { motif: next.motif, yarns: [], is_kinked: true }]
   }
@@ -70,4 +80,11 @@ pub fn Mending.kink(edit self) {
 }
 
 // A point for each strand in each seam.
-pub fn Mending.score(self) -> Int { @seams.sum(seam => seam.yarns.size) }
+pub fn Mending.score(self) -> Int {
+  claim 0 <= result <= perfect_score and perfect_score == 72
+
+  // Full marks are for six seams of twelve strands, and for nothing less.
+  claim (result == 72) == (@seams.size == 6 and every seam in @seams { seam.yarns.size == 12 })
+
+  @seams.sum(seam => seam.yarns.size)
+}

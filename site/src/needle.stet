@@ -14,8 +14,9 @@ pub type Clearance = Int where 0 <= it <= 40
 
 pub fn landing(strand: Strand, release: Release) -> Disc { strand.tip_at(on_arrival(release)) }
 
+// This doesn't call `landing`, so that a slip there can't change the rule along with the code.
 spec fn passes(strand: Strand, release: Release, eye: Eye) -> Bool {
-  lies_inside(landing(strand, release), eye)
+  lies_inside(strand.tip_at(on_arrival(release)), eye)
 }
 
 pub type Needle {
