@@ -1,5 +1,5 @@
 // What the one button does, and what happens as time passes.
-import ./mending { Mending }
+import ./mending { Mending, Seam }
 import ./needle { Threading, leeway }
 import ./rope { Release, Twist, kink_twist, least_release }
 import ./smithy { Challenge, Seed }
@@ -32,6 +32,9 @@ pub type Play {
   pub readonly was_tapped: Bool = false,
 }
   claim is_possible(@phase, @mending, @is_held)
+  claim is_on_time(@phase, @phase_ms)
+  claim shows_what_was_sewn(@phase, @mending)
+  claim every pub method { is_judged_once(old self, self) }
 
 // The rope is only in hand while there's a needle to thread, and never twists by itself or past the
 // kink. The patch is only shown once there's no needle left to thread.
@@ -45,11 +48,72 @@ spec fn is_possible(phase: Phase, mending: Mending, is_held: Bool) -> Bool {
   }
 }
 
-pub fn Play.new(seed: Seed) -> Play { Play { mending: Mending(seed) } }
+// The twist is the time that this hold has lasted, and no flight or verdict outstays its time.
+spec fn is_on_time(phase: Phase, phase_ms: Int) -> Bool {
+  match phase {
+    :twisting(twist) => twist == phase_ms
+    :flying(_) => 0 <= phase_ms < flight_ms
+    :landed(_, _) | :kinked(_) => 0 <= phase_ms < verdict_ms
+    :slack(_) | :finished => phase_ms >= 0
+  }
+}
+
+// A verdict is what the rule says of the needle on show, and is the patch's newest seam.
+spec fn shows_what_was_sewn(phase: Phase, mending: Mending) -> Bool {
+  match phase {
+    :landed(challenge, threading) => {
+      identical(threading, challenge.needle.thread(threading.release))
+        and mending.survivors == threading.passed.map(strand => strand.yarn)
+        and mending.seams.last() == Seam { motif: challenge.motif, yarns: mending.survivors }
+    }
+    :kinked(challenge) => mending.seams.last()
+      == Seam { motif: challenge.motif, yarns: [], is_kinked: true }
+    else => true
+  }
+}
+
+// Whatever happens, a rope in flight keeps the twist that it was let go at until it lands. The
+// patch gains one seam as a verdict comes up, and doesn't change at any other time.
+spec fn is_judged_once(before: Play, after: Play) -> Bool {
+  is_same_patch = identical(after.mending, before.mending)
+  match (before.phase, after.phase) {
+    (:twisting(twist), :flying(release)) => release == twist and is_same_patch
+    (:flying(release), :flying(still)) => still == release and is_same_patch
+    (:flying(release), :landed(challenge, threading)) => {
+      threading.release == release
+        and gains_a_seam(before.mending, after.mending, challenge, threading.passed.size)
+    }
+    (:twisting(_), :kinked(challenge)) => {
+      after.mending.survivors == before.mending.survivors
+        and gains_a_seam(before.mending, after.mending, challenge, 0)
+    }
+    (:flying(_), _) | (_, :flying(_)) => false
+    (_, :landed(_, _) | :kinked(_)) => identical(after.phase, before.phase) and is_same_patch
+    else => is_same_patch
+  }
+}
+
+// The seam is for the needle that was being aimed at, and the earlier seams stay as they were.
+spec fn gains_a_seam(before: Mending, after: Mending, challenge: Challenge, points: Int) -> Bool {
+  before.next is some(aimed_at)
+    and identical(challenge, aimed_at)
+    and after.seams.size == before.seams.size + 1
+    and after.seams[..before.seams.size] == before.seams
+    and after.score() == before.score() + points
+}
+
+pub fn Play.new(seed: Seed) -> Play {
+  claim identical(result.mending, Mending(seed)) and result.phase == :slack(0)
+  claim not result.is_held
+
+  Play { mending: Mending(seed) }
+}
 
 // A press during a verdict is remembered, and starts the twist as soon as the next needle is up.
 pub fn Play.press(edit self) {
   claim identical(@mending, old @mending)
+  claim @is_held
+  claim if old @phase is :slack(_) { @phase == :twisting(0) } else { is_unmoved(old self, self) }
 
   @is_held = true
   if @phase is :slack(_) {
@@ -63,6 +127,13 @@ pub fn Play.press(edit self) {
 pub fn Play.release(edit self) {
   claim identical(@mending, old @mending)
   claim if old @phase is :twisting(twist) and twist >= least_release { @phase == :flying(twist) }
+  claim not @is_held
+  claim if old @phase is not :twisting(_) { is_unmoved(old self, self) }
+
+  // A hold of under 0.3 seconds thrusts nothing, and any longer one sets out on a whole flight.
+  claim if old @phase is :twisting(_) {
+    if old @phase_ms < 300 { @phase is :slack(_) } else { @phase is :flying(_) and @phase_ms == 0 }
+  }
 
   if @phase is :twisting(twist) {
     @was_tapped = twist < least_release
@@ -76,9 +147,15 @@ pub fn Play.release(edit self) {
 pub fn Play.interrupt(edit self) {
   claim identical(@mending, old @mending)
   claim if old @phase is :twisting(twist) { @phase == :slack(twist) }
+  claim not @is_held
+  claim if old @phase is not :twisting(_) { is_unmoved(old self, self) }
 
   if @phase is :twisting(twist) { @enter(:slack(twist)) }
   @is_held = false
+}
+
+spec fn is_unmoved(before: Play, after: Play) -> Bool {
+  identical(after.phase, before.phase) and after.phase_ms == before.phase_ms
 }
 
 pub fn Play.advance(edit self, frame_ms: Size) {
@@ -94,22 +171,42 @@ pub fn Play.advance(edit self, frame_ms: Size) {
     or (old @phase is :twisting(_) and @phase is :kinked(_))
     or (old @phase is :flying(_) and @phase is :landed(_, _))
 
+  // Each phase runs by the frames' clock, on which no frame counts as over 50 ms. A hold kinks at
+  // five seconds and no sooner, and has to be pressed afresh. Time alone never thrusts or twists.
+  spec elapsed = old @phase_ms + min(frame_ms, 50)
+  claim match old @phase {
+    :slack(_) => @phase is :slack(_)
+    :twisting(_) if elapsed < 5000 => @phase is :twisting(twist) and twist == elapsed
+    :twisting(_) => @phase is :kinked(_) and @phase_ms == 0 and not @is_held
+    :flying(_) if elapsed < flight_ms => @phase is :flying(_) and @phase_ms == elapsed
+    :flying(_) => @phase is :landed(_, _) and @phase_ms == 0
+    :landed(_, _) | :kinked(_) if elapsed < verdict_ms =>
+      identical(@phase, old @phase) and @phase_ms == elapsed
+    :landed(_, _) | :kinked(_) if @mending.next is none => @phase is :finished
+    :landed(_, _) | :kinked(_) => @phase == if old @is_held { :twisting(0) } else { :slack(0) }
+    :finished => @phase is :finished
+  }
+
+  claim @is_held == old @is_held or (old @phase is :twisting(_) and @phase is :kinked(_))
+
   ms = min(frame_ms, longest_frame_ms)
-  @phase_ms += ms
   @needle_ms += ms
   match @phase {
     :slack(twist) => @phase = :slack(max(0, twist - ms * slackening_rate))
     :twisting(twist) if twist + ms < kink_twist => @phase = :twisting(twist + ms)
-    :twisting(_) => @throw_kink()
-    :flying(release) => if @phase_ms >= flight_ms { @land(release) }
-    :landed(_, _) | :kinked(_) => if @phase_ms >= verdict_ms { @take_next_needle() }
-    :finished => return
+    :twisting(_) => return @throw_kink()
+    :flying(release) => if @phase_ms + ms >= flight_ms { return @land(release) }
+    :landed(_, _) | :kinked(_) => if @phase_ms + ms >= verdict_ms { return @take_next_needle() }
+    :finished => {}
   }
+
+  @phase_ms += ms
 }
 
 // The button has to be pressed afresh after this, or one long hold would kink every seam.
 fn Play.throw_kink(edit self) {
-  @enter(:kinked(@mending.next else panic("there's no needle")))
+  @phase = :kinked(@mending.next else panic("there's no needle"))
+  @phase_ms = 0
   @is_held = false
   @mending.kink()
 }
@@ -128,7 +225,8 @@ fn Play.take_next_needle(edit self) {
 }
 
 fn Play.enter(edit self, take phase: Phase) {
-  proved require is_possible(phase, @mending, @is_held)
+  proved require is_possible(phase, @mending, @is_held) and is_on_time(phase, 0)
+  proved require shows_what_was_sewn(phase, @mending)
 
   @phase = phase
   @phase_ms = 0
@@ -136,6 +234,8 @@ fn Play.enter(edit self, take phase: Phase) {
 
 // The needle that's on show, which is none once the patch is finished.
 pub fn Play.challenge(self) -> read Challenge? {
+  claim (result is none) == (@phase is :finished)
+
   match @phase {
     :landed(challenge, _) | :kinked(challenge) => challenge
     else => @mending.next
@@ -149,6 +249,9 @@ pub fn Play.needle_number(self) -> Int {
 
 // The twist that the rope has just now. In flight it runs down to what it will have on arrival.
 pub fn Play.twist(self) -> Twist {
+  claim if @phase is :twisting(_) { result == @phase_ms }
+  claim if @phase is :flying(release) { rope.on_arrival(release) <= result <= release }
+
   match @phase {
     :slack(twist) | :twisting(twist) => twist
     :flying(release) => release - (release - rope.on_arrival(release)) * @phase_ms / flight_ms

@@ -106,3 +106,62 @@ test "the button can be worked in any order" (steps: [Step]) {
     expect 1 <= play.needle_number() <= 6 and play.twist() <= kink_twist
   }
 }
+
+test "a tap ends and a thrust begins at 0.3 seconds, and the last thrust is 1 ms before the kink" {
+  for (ms, phase) in [(299, Phase.slack(299)), (300, :flying(300)), (4999, :flying(4999))] {
+    var play = Play(7)
+    play.press()
+    for _ in 0..ms { play.advance(1) }
+    play.release()
+    expect play.phase == phase
+  }
+}
+
+// A hold lasts for some frames of one length. While a rope that it thrust is in flight, the player
+// may go on working the button.
+type FrameCount = Int where 0 <= it <= 150
+type FrameLength = Int where 1 <= it <= 80
+type Fidget = press | release | interrupt
+data Hold { frames: FrameCount, frame_ms: FrameLength, is_broken: Bool, fidgets: List<Fidget> }
+
+fn play_out(edit play: Play, turn: Hold) {
+  play.press()
+  for _ in 0..turn.frames { play.advance(turn.frame_ms) }
+  if turn.is_broken { play.interrupt() } else { play.release() }
+  while play.phase is :flying(_) {
+    for fidget in turn.fidgets {
+      match fidget {
+        :press => play.press()
+        :release => play.release()
+        :interrupt => play.interrupt()
+      }
+    }
+
+    play.advance(turn.frame_ms)
+  }
+
+  play.release()
+  while play.phase is :landed(_, _) | :kinked(_) { play.advance(50) }
+}
+
+test "a game agrees with a plain account of its holds" (seed: Seed, turns: [Hold]) {
+  var play = Play(seed)
+  var yarns: List<rope.Yarn> = List.filled_by(12, yarn => yarn)
+  var seams = List<List<rope.Yarn>>()
+  for turn in turns {
+    if seams.size == 6 or yarns.is_empty() { break }
+    held_ms = turn.frames * min(turn.frame_ms, 50)
+    if held_ms >= 5000 {
+      seams.push([])
+    } else if held_ms >= 300 and not turn.is_broken {
+      aimed_at = smithy.challenge(seed, seams.size, yarns).needle
+      yarns = aimed_at.thread(held_ms).passed.map(strand => strand.yarn)
+      seams.push(yarns)
+    }
+
+    play_out(edit play, turn)
+    expect play.mending.seams.map(seam => seam.yarns) == seams
+    expect play.mending.score() == seams.sum(seam => seam.size)
+    expect (play.phase is :finished) == (seams.size == 6 or yarns.is_empty())
+  }
+}
