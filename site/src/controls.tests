@@ -128,3 +128,26 @@ test "a tap on coming back to the tab doesn't thrust the rope that was dropped" 
   expect caption(tab)
     == ["Needle 1 of 6: the toadstool", "Keep holding. A tap won't twist a ship's rope."]
 }
+
+// Tab goes past the page's three buttons to the browser's own controls. That takes the focus from
+// the window as a switch to another one does, with the tab still in sight.
+test "leaving the window breaks a hold, each time, though moving within the page doesn't" {
+  set_time_limit(2m)
+  tab = open_game()
+  for _ in 0..2 {
+    tab.focus("Hold to twist")
+    tab.key_down("space")
+    wait(500ms)
+    tab.press("tab")
+    tab.press("tab")
+    wait(500ms)
+    expect tab.is_focused(role(:button, "How to play")) and strain(tab) == "20"
+    tab.press("tab")
+    wait(500ms)
+    expect strain(tab) == "0"
+    tab.key_up("space")
+  }
+
+  wait(500ms)
+  expect caption(tab)[0] == "Needle 1 of 6: the toadstool" and tab.count(css("li.sewn")) == 0
+}
