@@ -1,9 +1,11 @@
 import test_tabs { BoundingBox, TestColor, css, wait }
 import ./helpers {
-  color_on_needle, hold_for, is_green, is_open, is_red, needle_at, open_game, play_holds,
+  color_on_needle, desktop, hold_for, is_green, is_open, is_red, laptop, move_to, needle_at,
+  open_game, play_holds, sideways_phone, upright_phone,
 }
 import ./needle { landing }
 import ./paint/stage { Stage }
+import ./smithy
 import ./vector { at }
 
 with test_tabs
@@ -83,6 +85,50 @@ test "the third needle has chalk rings for only six strands" {
   wait(50ms)
   tips = needle_at(2).bundle.map(strand => landing(strand, 3350))
   expect tips.count(tip => is_green(color_on_needle(tab, tip.x, tip.y))) == 6
+}
+
+test "the canvas has a pixel for each of the screen's, up to two across each CSS pixel" {
+  set_time_limit(2m)
+  tab = open_game()
+  for (screen, size) in [
+    (desktop, "1280x800"),
+    (laptop, "1920x1080"),
+    (sideways_phone, "1688x780"),
+    (upright_phone, "780x1688"),
+  ] {
+    move_to(tab, screen)
+    (width, height) =
+      (tab.attribute(css("canvas"), "width"), tab.attribute(css("canvas"), "height"))
+    expect "{width else ""}x{height else ""}" == size
+    expect tab.bounding_box(css("canvas"))
+      == BoundingBox { x: 0, y: 0, width: F64(screen.width), height: F64(screen.height) }
+  }
+}
+
+test "on an upright phone, a thinned rope's rings and crosses are where its tips land" {
+  set_time_limit(3m)
+  tab = open_game()
+  play_holds(tab, [3500])
+  needle =
+    smithy.challenge(7, 1, needle_at(0).thread(3500).passed.map(strand => strand.yarn)).needle
+  passed = needle.thread(3100).passed
+  expect needle.bundle.size == 8 and passed.size == 4
+
+  tab.key_down("space")
+  wait(3050ms)
+  move_to(tab, upright_phone)
+  for strand in needle.bundle {
+    tip = landing(strand, 3100)
+    expect is_green(color_on_needle(tab, tip.x, tip.y, screen: upright_phone)) == passed.has(strand)
+  }
+
+  tab.key_up("space")
+  wait(500ms)
+  for strand in needle.bundle {
+    tip = landing(strand, 3100)
+    expect is_red(color_on_needle(tab, tip.x + 7, tip.y, screen: upright_phone))
+      != passed.has(strand)
+  }
 }
 
 test "on a phone, held either way, the controls fit and leave the eye clear" {

@@ -2,17 +2,39 @@
 import test_tabs { BrowserTab, TestColor, css, open_blank_tab, wait }
 import ./needle { Needle }
 import ./rope { Yarn }
-import ./smithy
+import ./smithy { Seed }
+import ./vector { Vector, at }
 
-// Opens rope 7. A small window with a frame every 50 ms makes a
-// whole game quick to play.
-pub fn open_game(is_full_size: Bool = false) -> BrowserTab {
+// A small window with a frame every 50 ms makes a whole game quick to play.
+pub fn open_game(is_full_size: Bool = false, seed: Seed = 7) -> BrowserTab {
   tab = open_blank_tab()
-  if not is_full_size { tab.resize(320, 480) }
-  tab.visit("/?rope=7")
+  if not is_full_size { shrink(tab) }
+  tab.visit("/?rope={seed}")
   tab.set_frame_rate(20)
   wait(500ms)
   tab
+}
+
+pub fn shrink(tab: BrowserTab) { tab.resize(320, 480) }
+
+// A device, and where the picture should be on it, in CSS pixels. The places of the eye and the
+// patch, and the length of a step of the grid, are worked out by hand and not by the page's code.
+pub data Screen { width: Int, height: Int, density: F64, eye: Vector, patch: Vector, step: F64 }
+
+pub const desktop =
+  Screen { width: 1280, height: 800, density: 1, eye: at(935, 335), patch: at(960, 400), step: 1 }
+pub const laptop = Screen { width: 1536, height: 864, density: 1.25, eye: at(1086.6, 361.8), patch: at(1113.6, 432), step: 1.08 }
+pub const upright_phone = Screen { width: 390, height: 844, density: 3, eye: at(257.05, 406.73), patch: at(215.68, 424.45), step: 0.5909 }
+pub const sideways_phone = Screen { width: 844, height: 390, density: 2, eye: at(565.81, 163.31), patch: at(578, 195), step: 0.4875 }
+
+// This takes one frame.
+pub fn move_to(tab: BrowserTab, screen: Screen) {
+  tab.resize(screen.width, screen.height, pixel_ratio: screen.density)
+  wait(50ms)
+}
+
+pub fn color_at(tab: BrowserTab, point: Vector) -> TestColor {
+  tab.color_at(css("canvas"), point.x, point.y)
 }
 
 // One of rope 7's needles, as it is for a player who has lost no strands.
@@ -21,9 +43,9 @@ pub fn needle_at(index: Int) -> Needle {
   smithy.challenge(7, index, yarns).needle
 }
 
-// The color at a point of the rules' grid. A test's window shows the wide stage at its own size.
-pub fn color_on_needle(tab: BrowserTab, x: Int, y: Int) -> TestColor {
-  tab.color_at(css("canvas"), F64(935 + x), F64(335 + y))
+// The color at a point of the rules' grid.
+pub fn color_on_needle(tab: BrowserTab, x: Int, y: Int, screen: Screen = desktop) -> TestColor {
+  color_at(tab, screen.eye + at(F64(x), F64(y)) * screen.step)
 }
 
 // Steel is paler than anything that shows through the eye.

@@ -1,0 +1,80 @@
+import test_tabs { BrowserTab }
+import ../helpers {
+  Screen, color_on_needle, desktop, hold_for, is_open, laptop, move_to, open_game, play_holds,
+  shrink, sideways_phone, upright_phone, wait_for_next_needle,
+}
+import ../mending { Mending }
+import ../smithy
+
+with test_tabs
+
+// A pixel on the eye's edge is a blend of steel and of what's beyond, so it says nothing.
+fn is_off_the_edge(eye: Eye, x: Int, y: Int) -> Bool {
+  [(2, 0), (-2, 0), (0, 2), (0, -2), (2, 2), (2, -2), (-2, 2), (-2, -2)].all(((right, down)) => {
+    eye.is_open_at(x + right, y + down) == eye.is_open_at(x, y)
+  })
+}
+
+// Points four steps to either side of the edge, wherever some rows and columns cross it.
+fn points_by_the_edge(eye: Eye) -> List<(Int, Int)> {
+  var points = List<(Int, Int)>()
+  for line in -180..=180 by 24 {
+    for along in -190..190 {
+      if eye.is_open_at(along, line) != eye.is_open_at(along + 1, line) {
+        points += [(along - 3, line), (along + 4, line)]
+      }
+
+      if eye.is_open_at(line, along) != eye.is_open_at(line, along + 1) {
+        points += [(line, along - 3), (line, along + 4)]
+      }
+    }
+  }
+
+  points.filter(((x, y)) => is_off_the_edge(eye, x, y))
+}
+
+// Points that would be open if the strands that have peeled off still had their seats.
+fn points_in_lost_seats(eye: Eye, whole_eye: Eye) -> List<(Int, Int)> {
+  var points = List<(Int, Int)>()
+  for y in -180..=180 by 6 {
+    for x in -180..=180 by 6 {
+      is_lost = whole_eye.is_open_at(x, y) and not eye.is_open_at(x, y)
+      if is_lost and is_off_the_edge(eye, x, y) { points.push((x, y)) }
+    }
+  }
+
+  points
+}
+
+fn misdrawn(tab: BrowserTab, screen: Screen, eye: Eye, points: [(Int, Int)]) -> List<(Int, Int)> {
+  points.filter(((x, y)) => {
+    is_open(color_on_needle(tab, x, y, screen: screen)) != eye.is_open_at(x, y)
+  })
+}
+
+test "each eye of a thinned rope is drawn as the rules have it, on screens of each shape" {
+  set_time_limit(5m)
+  tab = open_game(seed: 4242)
+  var mending = Mending(4242)
+  play_holds(tab, [3700])
+  _ = mending.thrust(3700)
+  expect tab.is_visible("5 strands left")
+
+  var lost_seat_points = 0
+  for screen in [upright_phone, sideways_phone, laptop, desktop, upright_phone] {
+    eye = (mending.next else panic("the patch is finished")).needle.eye
+    whole_eye = smithy.challenge(4242, mending.seams.size, Mending(4242).survivors).needle.eye
+    (edge, lost_seats) = (points_by_the_edge(eye), points_in_lost_seats(eye, whole_eye))
+    lost_seat_points += lost_seats.size
+
+    // A kink clears the marks from the needle.
+    hold_for(tab, 5100)
+    mending.kink()
+    move_to(tab, screen)
+    expect edge.size > 50 and misdrawn(tab, screen, eye, edge + lost_seats) == []
+    shrink(tab)
+    wait_for_next_needle()
+  }
+
+  expect lost_seat_points > 50
+}
