@@ -37,10 +37,10 @@ pub fn color_at(tab: BrowserTab, point: Vector) -> TestColor {
   tab.color_at(css("canvas"), point.x, point.y)
 }
 
-// One of rope 7's needles, as it is for a player who has lost no strands.
-pub fn needle_at(index: Int) -> Needle {
+// One of a rope's needles, as it is for a player who has lost no strands.
+pub fn needle_at(index: Int, seed: Seed = 7) -> Needle {
   yarns: List<Yarn> = List.filled_by(12, yarn => yarn)
-  smithy.challenge(7, index, yarns).needle
+  smithy.challenge(seed, index, yarns).needle
 }
 
 // The color at a point of the rules' grid.
