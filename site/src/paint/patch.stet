@@ -25,6 +25,11 @@ const stitch_ms = 70.0
 const cream = "#f8ecd2"
 
 pub fn draw_patch(pen: Pen, stage: Stage, mending: Mending, ms: F64) {
+  // The cloth gets the real score, and each of the six sides gets its own seam.
+  claim before draw_cloth(_, score) { score == mending.score() }
+  claim before draw_side(_, side, seam, _) { seam == mending.seams.get(side) }
+  claim draw_cloth called and every side in 0..6 { draw_side(side: side) called }
+
   dip = progress(ms, rise_ms, 0).powi(2) * stage.size.y
   placed(pen, stage.patch + at(0, dip), 0, () => {
     pen.scale(stage.patch_scale, stage.patch_scale)
@@ -61,6 +66,8 @@ fn draw_hoop(pen: Pen) {
 
 // The patch is a scrap of tartan, with the score worked into the middle of it.
 fn draw_cloth(pen: Pen, score: Int) {
+  claim write(text: "{score}") called
+
   fill_path(pen, hexagon, "#6d2c44")
   pen.save()
   pen.clip(Path2D(hexagon), :nonzero)
@@ -76,6 +83,11 @@ fn draw_cloth(pen: Pen, score: Int) {
 }
 
 fn draw_side(pen: Pen, side: Int, seam: read Seam?, stitches_done: F64) {
+  // The count and the stitches are this seam's, and the count shows once the stitching gets here.
+  claim before write(_, text, _, _, _) { text == "{seam?.yarns.size else 0}" }
+  claim before draw_stitch(_, stitched, _) { seam == stitched }
+  claim if stitches_done > 0.0 { write called }
+
   angle = F64(side) * tau / F64(needle_count)
   placed(pen, at(0, -side_distance).turned(angle), angle, () => {
     if seam is some(sewn) and not sewn.yarns.is_empty() {
@@ -96,6 +108,8 @@ fn draw_side(pen: Pen, side: Int, seam: read Seam?, stitches_done: F64) {
 
 // The yarns lie side by side across the edge of the patch.
 fn draw_stitch(pen: Pen, seam: Seam, x: F64) {
+  claim stroke_line.calls.size == seam.yarns.size
+
   half_width = F64(seam.yarns.size) * yarn_width / 2.0
   pen.fill_style = ink
   pen.begin_path()

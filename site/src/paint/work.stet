@@ -95,20 +95,30 @@ fn draw_rope_in_hand(pen: Pen, pose: Pose, pieces: [Piece]) {
 
 // The strands that passed run on behind the needle, and gather into a thread.
 fn draw_threaded(pen: Pen, stage: Stage, game: Play) {
+  claim before draw_thread(_, strand, release, _, _) {
+    game.phase is :landed(_, threading)
+      and release == threading.release
+      and any passed in threading.passed { identical(passed, strand) }
+  }
+
+  claim if game.phase is :landed(_, threading) { draw_thread.calls.size == threading.passed.size }
+
   :landed(_, threading) = game.phase else return
   length = 620.0 * eased(progress(F64(game.phase_ms), pause_ms * 0.5, 1500.0))
   heading = (stage.eye - stage.tips).angle()
-  for strand in threading.passed {
-    start = center_of(landing(strand, threading.release))
-    points = List.filled_by(25, i => {
-      distance = length * F64(i) / 24.0
-      gathered = eased(progress(distance, 0.0, 420.0))
-      polar(heading, distance) + start.turned(distance / 260.0) * (1.0 - 0.8 * gathered)
-    })
+  for strand in threading.passed { draw_thread(pen, strand, threading.release, heading, length) }
+}
 
-    stroke_through(pen, points, 22, ink)
-    stroke_through(pen, points, 18, yarn_color(strand.yarn, light: -3))
-  }
+fn draw_thread(pen: Pen, strand: Strand, release: Release, heading: F64, length: F64) {
+  start = center_of(landing(strand, release))
+  points = List.filled_by(25, i => {
+    distance = length * F64(i) / 24.0
+    gathered = eased(progress(distance, 0.0, 420.0))
+    polar(heading, distance) + start.turned(distance / 260.0) * (1.0 - 0.8 * gathered)
+  })
+
+  stroke_through(pen, points, 22, ink)
+  stroke_through(pen, points, 18, yarn_color(strand.yarn, light: -3))
 }
 
 fn pose_of(stage: Stage, game: Play) -> Pose {
@@ -135,6 +145,11 @@ fn pose_of(stage: Stage, game: Play) -> Pose {
 }
 
 fn rope_pieces(game: Play, challenge: Challenge, pose: Pose) -> List<Piece> {
+  // Only a strand that peeled is moved away from the rope.
+  claim before peeling(strand, _, _, _) {
+    game.phase is :landed(_, threading) and threading.peeled.has(strand)
+  }
+
   challenge.needle.bundle.flat_map(strand => {
     if game.phase is :landed(_, threading) and threading.peeled.has(strand) {
       strands.pieces_of(strand, pose, share => peeling(strand, pose, share, F64(game.phase_ms)))
