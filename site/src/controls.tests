@@ -1,5 +1,7 @@
 import test_tabs { css, role, wait }
-import ./helpers { caption, hold_for, open_game, strain, thrust_after, wait_for_next_needle }
+import ./helpers {
+  caption, hold_for, open_game, play_holds, strain, thrust_after, wait_for_next_needle,
+}
 
 with test_tabs
 
@@ -150,4 +152,48 @@ test "leaving the window breaks a hold, each time, though moving within the page
 
   wait(500ms)
   expect caption(tab)[0] == "Needle 1 of 6: the toadstool" and tab.count(css("li.sewn")) == 0
+}
+
+// The other tests all have 20 frames a second, so they'd pass if the rope twisted by the frame.
+test "a hold kinks at five seconds on a quicker screen too" {
+  set_time_limit(3m)
+  tab = open_game()
+  tab.set_frame_rate(each(60, 144))
+  wait(100ms)
+  tab.key_down("space")
+  wait(4970ms)
+  expect strain(tab) == "99" and caption(tab)[0] == "Needle 1 of 6: the toadstool"
+  wait(60ms)
+  expect caption(tab)[0] == "Kinked!"
+}
+
+test "a key's repeats don't take hold again once a hold has been broken" {
+  set_time_limit(2m)
+  tab = open_game()
+  tab.key_down("space")
+  wait(1s)
+  tab.hide()
+  tab.show()
+  tab.key_repeat("space")
+  wait(1s)
+  expect strain(tab) == "0"
+}
+
+test "another mouse button or another key doesn't take hold" {
+  set_time_limit(2m)
+  tab = open_game()
+  tab.right_click("Hold to twist")
+  tab.key_down("a")
+  wait(500ms)
+  expect caption(tab)[1] == first_advice and strain(tab) == "0"
+}
+
+test "the tally names each seam, and marks the one that's being aimed at" {
+  set_time_limit(2m)
+  tab = open_game()
+  play_holds(tab, [3500, 5100])
+  names = List.filled_by(6, i => tab.name_of(css(".tally li:nth-child({i + 1})")))
+  expect names == ["8 strands", "kinked", "not sewn", "not sewn", "not sewn", "not sewn"]
+  expect tab.count(css("li[aria-current=true]")) == 1
+  expect tab.attribute(css(".tally li:nth-child(3)"), "aria-current") == "true"
 }

@@ -102,6 +102,17 @@ test "the best score outlasts a reload, and a worse one doesn't replace it" {
   expect tab.texts(css(".summary p")) == ["Rope No. 7 scored 2 of 72. Your best is 40."]
 }
 
+test "a better score replaces the best, even if the game ends in a kink" {
+  set_time_limit(5m)
+  tab = open_game()
+  tab.store(:local, "records", `{"best":7}`)
+  play_holds(tab, [3500, 5100, 5100, 5100, 5100])
+  expect tab.stored(:local, "records") == `{"best":7}`
+  play_holds(tab, [5100])
+  expect tab.texts(css(".summary p")) == ["Rope No. 7 scored 8 of 72. That’s your best yet!"]
+  expect tab.stored(:local, "records") == `{"best":8}`
+}
+
 test "a dare has the score, and a link to the same rope" {
   set_time_limit(2m)
   tab = open_game()
