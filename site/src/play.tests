@@ -16,6 +16,7 @@ test "a release thrusts the rope, which unwinds on the way and is judged on arri
   expect play.twist() == 2865 and play.mending.seams.is_empty()
   pass(edit play, 190)
   expect play.twist() == 2730 and play.mending.seams.size == 1
+  expect play.phase is :landed(_, threading) and threading.release == 3000
   expect play.needle_number() == 1
   pass(edit play, verdict_ms)
   expect play.phase == :slack(0) and play.needle_number() == 2

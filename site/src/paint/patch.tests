@@ -4,7 +4,8 @@ import ../helpers { Screen, color_at, desktop, move_to, open_game, play_holds, u
 with test_tabs
 
 // A canvas keeps no text, so a number is read from its pixels. Each figure is stretched to this
-// size, and taken for the digit that it differs from least.
+// size, and taken for the digit that it differs from least. These are Liberation Serif's digits,
+// so a machine that gives the page a much wider font may misread them.
 const digit_width = 8
 const digit_height = 12
 
