@@ -13,22 +13,43 @@ It's written in Stet, whose pages are experimental. It has been tried only in Ch
 
 ## The rules that it keeps
 
-These are proved, for every input.
+### Proved
+
+These hold for every rope, and for any order of presses, releases, interruptions and frames.
 
 - **A strand passes if its whole tip lies inside the eye on arrival, and otherwise peels off.** Tips and eyes are measured on a grid whose step is about a pixel, and every point of the tip has to be in the open.
 - **Passed and peeled strands add up to the number that set out,** at each needle. Over a whole patch, those left and those peeled make twelve.
 - **Each eye admits the whole remaining bundle at a reachable twist.** A release within 30 ms of the eye's sweet spot loses no strand, and all of that span comes before the kink. No frame, however slow, carries the twist over it.
-- **The survivors, and no others, sew the seam and meet the next needle.** The work ends after six needles, or when no strand is left.
-- **A press, a release or an interruption never changes the patch by itself.** Only a landing or a kink does.
+- **The survivors, and no others, sew the seam and meet the next needle.** A strand that has peeled off never comes back. The work ends after six needles, or when no strand is left.
+- **A thrust is judged exactly once, at the twist where it was let go,** against the needle that it was aimed at. Nothing that's done to the button in flight changes, hurries or cancels it.
+- **The verdict on show is the one that went into the patch.** The patch gains one seam as a landing or a kink comes up, and doesn't change at any other time. Earlier seams stay as they were.
+- **A hold kinks at five seconds and no sooner,** which costs the seam and no strands. Letting go in under 0.3 seconds thrusts nothing, and nor does an interrupted hold. Letting go at any other time before the kink thrusts the rope.
+- **The score is a point for each strand that passed each needle.** It runs from 0 to 72, and 72 takes six seams of twelve strands.
 
-These are only tested.
+### Where the proofs stop
 
-- Where a tip is at each twist, and how far the rope unwinds. The proofs above take those two formulas as given.
-- That a landing is judged at the twist where you let go, and that keys, mice and fingers work the button as they should.
+- They take two formulas as given: where a tip is at each twist, and how far the rope unwinds.
+- Time is counted in frames, and a frame counts as 50 ms at most. So below 20 frames a second the whole game slows down, and five seconds takes longer. A hold that's begun during a verdict counts from when the next needle comes up.
+- They begin once a key or a finger has become a press or a release, and end at the game's state. They say nothing of a call that panics.
+- A few claims go on into the drawing, and rely on Stet's experimental model of a page. The routine that draws a thread beyond the eye is given only strands that passed, and is called as many times as there are of those. Only a peeled strand is moved off the rope. The patch is told to write the real score, and each side is given its own seam's count and stitches. What those routines then put on the canvas is only tested.
+
+### Only tested
+
+- Those two formulas, and that making a rope's needles doesn't panic.
 - That no eye is so wide that timing doesn't matter, and that a passing tip is within a step of being inside between the grid's points too.
-- What's shown: the eye, the rings, the crosses, the stitches and a sample of the spots and tips are read back from the canvas's pixels, and the captions, scores and lists from the page.
+- That keys, mice and fingers work the button, that a second finger doesn't, and that leaving the window, hiding the tab, a canceled touch or the instructions break a hold.
+- That the kink comes at five seconds on the page's clock, at 20, 60 and 144 frames a second.
+- What's on the canvas, which is read back from its pixels for a few ropes:
+  - the eye, for whole and thinned ropes, on a desktop, a laptop and a phone held either way, at pixel densities from 1 to 3;
+  - the rings, the crosses, the patch's score and the count beside each seam, on a desktop and an upright phone;
+  - the stitches, which strands run through the eye and which fall away, and a sample of the spots and tips, on a desktop.
+- The captions, the tally, the summary and the best score, which are read back from the page.
 
-The rest of the rope, the giant and the numbers on the canvas were only looked at. The notes of the sounds are tested, but nobody has listened to them.
+The tests read the patch's numbers by the shapes of Liberation Serif's digits, and may misread another font's.
+
+### Neither
+
+The rest of the rope, the giant and the harbor were only looked at. The notes of the sounds are tested, but nobody has listened to them, and nothing checks that muting silences them. The tests' browser takes the focus from a tab as it hides it, so no test hides a tab that keeps the focus.
 
 ## Where the brief was silent
 
