@@ -29,9 +29,9 @@ These hold for every rope, and for any order of presses, releases, interruptions
 ### Where the proofs stop
 
 - They take two formulas as given: where a tip is at each twist, and how far the rope unwinds.
-- Time is counted in frames, and a frame counts as 50 ms at most. So below 20 frames a second the whole game slows down, and five seconds takes longer. A hold that's begun during a verdict counts from when the next needle comes up.
+- Time moves on only as a frame is drawn, and by 50 ms at most. So below 20 frames a second the whole game slows down, and five seconds takes longer. A hold that's begun during a verdict counts from when the next needle comes up.
 - They begin once a key or a finger has become a press or a release, and end at the game's state. They say nothing of a call that panics.
-- A few claims go on into the drawing, and rely on Stet's experimental model of a page. The routine that draws a thread beyond the eye is given only strands that passed, and is called as many times as there are of those. Only a peeled strand is moved off the rope. The patch is told to write the real score, and each side is given its own seam's count and stitches. What those routines then put on the canvas is only tested.
+- A few claims go on into the drawing, and rely on Stet's experimental model of a page. The routine that draws a thread beyond the eye is given only strands that passed, and is called as many times as there are of those. Only a peeled strand is given the motion of falling away. The patch is told to write the real score, and each side is given its own seam's count and stitches. What those routines then put on the canvas is only tested.
 
 ### Only tested
 
@@ -40,7 +40,7 @@ These hold for every rope, and for any order of presses, releases, interruptions
 - That keys, mice and fingers work the button, that a second finger doesn't, and that leaving the window, hiding the tab, a canceled touch or the instructions break a hold.
 - That the kink comes at five seconds on the page's clock, at 20, 60 and 144 frames a second.
 - What's on the canvas, which is read back from its pixels for a few ropes:
-  - the eye, for whole and thinned ropes, on a desktop, a laptop and a phone held either way, at pixel densities from 1 to 3;
+  - the eye of a whole rope on a desktop, and those of a thinned rope on a desktop, a laptop and a phone held either way, at pixel densities from 1 to 3;
   - the rings, the crosses, the patch's score and the count beside each seam, on a desktop and an upright phone;
   - the stitches, which strands run through the eye and which fall away, and a sample of the spots and tips, on a desktop.
 - The captions, the tally, the summary and the best score, which are read back from the page.

@@ -235,6 +235,13 @@ fn Play.enter(edit self, take phase: Phase) {
 // The needle that's on show, which is none once the patch is finished.
 pub fn Play.challenge(self) -> read Challenge? {
   claim (result is none) == (@phase is :finished)
+  claim if result is some(shown) {
+    if @phase is :landed(judged, _) | :kinked(judged) {
+      identical(shown, judged)
+    } else {
+      @mending.next is some(aimed_at) and identical(shown, aimed_at)
+    }
+  }
 
   match @phase {
     :landed(challenge, _) | :kinked(challenge) => challenge
