@@ -55,6 +55,23 @@ test "a tip that passes is within a step of the grid of being inside" (
   }
 }
 
+// Whether the tip is on the steel anywhere that's this far from its middle. It's measured in
+// floating point, and owes nothing to the rule's own arithmetic.
+fn is_on_steel(needle: Needle, tip: Disc, reach: F64) -> Bool {
+  List.filled_by(360, degrees => F64(degrees).to_radians()).any(angle => {
+    point = at(F64(tip.x), F64(tip.y)) + polar(angle, reach)
+    needle.eye.holes.all(hole => (point - at(F64(hole.x), F64(hole.y))).length() > F64(hole.radius))
+  })
+}
+
+test "a strand peels off if a thin spur of steel reaches over a step into its tip" {
+  (seed, release): (Seed, Int) = each((57, 3186), (79, 3358))
+  needle = challenge(seed, 2, whole_rope()).needle
+  struck = needle.bundle.filter(strand => is_on_steel(needle, landing(strand, release), 10))
+  expect not struck.is_empty()
+  expect struck.all(strand => needle.thread(release).peeled.has(strand))
+}
+
 test "no eye breaks out of the needle's head, which reaches 200 from its middle" (
   seed: Seed,
   index: Index,
