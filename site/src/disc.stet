@@ -1,5 +1,9 @@
-// Discs on a grid of whole numbers. Both a strand's tip and a needle's eye are made of them, so
-// whether one lies in the other has an exact answer. A step of the grid is about a pixel.
+// Discs on a grid of whole numbers, whose step is about a pixel. Both a strand's tip and a needle's
+// eye are made of them.
+
+// A point is given in hairs, since the spur of steel where two holes meet is far thinner than a
+// step.
+pub const hairs_per_step = 1024
 
 // The rope's axis is at the origin, and y points down.
 pub type Coordinate = Int where -500 <= it <= 500
@@ -7,8 +11,13 @@ pub type Radius = Int where 0 <= it <= 2000
 
 pub data Disc { x: Coordinate, y: Coordinate, radius: Radius }
 
-// A point on the rim counts as covered.
-pub fn Disc.covers(self, x: Int, y: Int) -> Bool {
+// The point is in hairs, and one on the rim counts as covered.
+pub spec fn Disc.covers(self, x: Int, y: Int) -> Bool {
+  (across, down, reach) = (x - 1024 * @x, y - 1024 * @y, 1024 * @radius)
+  across * across + down * down <= reach * reach
+}
+
+pub fn Disc.covers_step(self, x: Int, y: Int) -> Bool {
   claim result == ((x - @x) * (x - @x) + (y - @y) * (y - @y) <= @radius * @radius)
 
   if not (@x - @radius <= x <= @x + @radius and @y - @radius <= y <= @y + @radius) { return false }
@@ -32,7 +41,14 @@ pub fn Disc.encloses(self, inner: Disc) -> Bool {
       if inner.covers(x, y) { @covers(x, y) }
     }
   } by {
-    triangle(across, down, room, x - inner.x, y - inner.y, inner.radius)
+    triangle(
+      across * hairs_per_step,
+      down * hairs_per_step,
+      room * hairs_per_step,
+      x - inner.x * hairs_per_step,
+      y - inner.y * hairs_per_step,
+      inner.radius * hairs_per_step,
+    )
   }
 
   true

@@ -5,13 +5,15 @@ import ./disc { Disc }
 // any shape.
 pub data Eye { holes: List<Disc> }
 
-pub fn Eye.is_open_at(self, x: Int, y: Int) -> Bool { @holes.any(hole => hole.covers(x, y)) }
+pub fn Eye.is_open_at(self, x: Int, y: Int) -> Bool { @holes.any(hole => hole.covers_step(x, y)) }
 
 // This is the rule as the brief words it: no point of the tip is on the steel.
 pub spec fn lies_inside(tip: Disc, eye: Eye) -> Bool {
   every x: Int {
     every y: Int {
-      if tip.covers(x, y) { eye.is_open_at(x, y) }
+      if tip.covers(x, y) {
+        any hole in eye.holes { hole.covers(x, y) }
+      }
     }
   }
 }
@@ -23,18 +25,8 @@ pub fn Eye.admits(self, tip: Disc) -> Bool {
 
   // A tip that no one hole encloses may still lie across several.
   for y in tip.y - tip.radius..=tip.y + tip.radius {
-    invariant every column: Int {
-      every row: Int {
-        if row < y and tip.covers(column, row) { @is_open_at(column, row) }
-      }
-    }
-
     for x in tip.x - tip.radius..=tip.x + tip.radius {
-      invariant every column: Int {
-        if column < x and tip.covers(column, y) { @is_open_at(column, y) }
-      }
-
-      if tip.covers(x, y) and not @is_open_at(x, y) { return false }
+      if tip.covers_step(x, y) and not @is_open_at(x, y) { return false }
     }
   }
 

@@ -36,25 +36,6 @@ test "no eye is so wide that timing doesn't matter" (seed: Seed, index: Index) {
   expect clean_releases <= 7
 }
 
-// The rule is decided on a grid. This checks it between the grid's points, in floating point.
-test "a tip that passes is within a step of the grid of being inside" (
-  seed: Seed,
-  index: Index,
-  late: u8,
-) {
-  needle = challenge(seed, index, whole_rope()).needle
-  release = needle.sweet_spot + Int(late)
-  for strand in needle.thread(release).passed {
-    tip = landing(strand, release)
-    for degrees in 0..360 by 5 {
-      point = at(F64(tip.x), F64(tip.y)) + polar(F64(degrees).to_radians(), F64(tip_radius - 1))
-      expect needle.eye.holes.any(
-        hole => (point - at(F64(hole.x), F64(hole.y))).length() <= F64(hole.radius)
-      )
-    }
-  }
-}
-
 // Whether the tip is on the steel anywhere that's this far from its middle. It's measured in
 // floating point, and owes nothing to the rule's own arithmetic.
 fn is_on_steel(needle: Needle, tip: Disc, reach: F64) -> Bool {
@@ -70,6 +51,21 @@ test "a strand peels off if a thin spur of steel reaches over a step into its ti
   struck = needle.bundle.filter(strand => is_on_steel(needle, landing(strand, release), 10))
   expect not struck.is_empty()
   expect struck.all(strand => needle.thread(release).peeled.has(strand))
+}
+
+// Few releases leave a tip just on the edge, so each case tries a run of them.
+test "a tip that passes is clear of the steel, to within a quarter of a step" (
+  seed: Seed,
+  index: Index,
+  error: i8,
+) {
+  needle = challenge(seed, index, whole_rope()).needle
+  for offset in -128..=128 by 32 {
+    release = needle.sweet_spot + Int(error) + offset
+    for strand in needle.thread(release).passed {
+      expect not is_on_steel(needle, landing(strand, release), F64(tip_radius) - 0.25)
+    }
+  }
 }
 
 test "no eye breaks out of the needle's head, which reaches 200 from its middle" (
