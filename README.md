@@ -17,7 +17,7 @@ It's written in Stet, whose pages are experimental. It has been tried only in Ch
 
 These hold for every rope, and for any order of presses, releases, interruptions and frames.
 
-- **A strand passes if its whole tip lies inside the eye on arrival, and otherwise peels off.** Tips and eyes are measured on a grid whose step is about a pixel, and every point of the tip has to be in the open.
+- **A strand passes if its whole tip lies inside the eye on arrival, and otherwise peels off.** Tips and holes are discs on a grid whose step is about a pixel. Every point of the tip has to be in the open, measured to a 1024th of a step.
 - **Passed and peeled strands add up to the number that set out,** at each needle. Over a whole patch, those left and those peeled make twelve.
 - **Each eye admits the whole remaining bundle at a reachable twist.** A release within 30 ms of the eye's sweet spot loses no strand, and all of that span comes before the kink. No frame, however slow, carries the twist over it.
 - **The survivors, and no others, sew the seam and meet the next needle.** A strand that has peeled off never comes back. The work ends after six needles, or when no strand is left.
@@ -36,7 +36,8 @@ These hold for every rope, and for any order of presses, releases, interruptions
 ### Only tested
 
 - Those two formulas, and that making a rope's needles doesn't panic.
-- That no eye is so wide that timing doesn't matter, and that a passing tip is within a step of being inside between the grid's points too.
+- That no eye is so wide that timing doesn't matter.
+- That a passing tip is clear of the steel when it's measured another way, in floating point, to within a quarter of a step.
 - That keys, mice and fingers work the button, that a second finger doesn't, and that leaving the window, hiding the tab, a canceled touch or the instructions break a hold.
 - That the kink comes at five seconds on the page's clock, at 20, 60 and 144 frames a second.
 - What's on the canvas, which is read back from its pixels for a few ropes:

@@ -1,7 +1,7 @@
 import test_tabs { BoundingBox, TestColor, css, wait }
 import ./helpers {
-  color_on_needle, desktop, hold_for, is_green, is_open, is_red, laptop, move_to, needle_at,
-  open_game, play_holds, sideways_phone, upright_phone,
+  color_on_needle, desktop, hold_for, is_green, is_in_eye, is_open, is_red, laptop, move_to,
+  needle_at, open_game, play_holds, sideways_phone, upright_phone,
 }
 import ./needle { landing }
 import ./paint/stage { Stage }
@@ -50,11 +50,11 @@ test "the eye that's drawn is the eye that the rules use" {
   for y in -150..=150 by 25 {
     for x in -125..=125 by 25 {
       is_on_edge = [(2, 0), (-2, 0), (0, 2), (0, -2)].any(((right, down)) => {
-        eye.is_open_at(x + right, y + down) != eye.is_open_at(x, y)
+        is_in_eye(eye, x + right, y + down) != is_in_eye(eye, x, y)
       })
 
       if not is_on_edge {
-        expect is_open(color_on_needle(tab, x, y)) == eye.is_open_at(x, y)
+        expect is_open(color_on_needle(tab, x, y)) == is_in_eye(eye, x, y)
       }
     }
   }

@@ -17,11 +17,81 @@ pub spec fn Disc.covers(self, x: Int, y: Int) -> Bool {
   across * across + down * down <= reach * reach
 }
 
-pub fn Disc.covers_step(self, x: Int, y: Int) -> Bool {
-  claim result == ((x - @x) * (x - @x) + (y - @y) * (y - @y) <= @radius * @radius)
+// Far enough to reach the rim of any disc.
+pub type Hairs = Int where -2500 * hairs_per_step <= it <= 2500 * hairs_per_step
 
-  if not (@x - @radius <= x <= @x + @radius and @y - @radius <= y <= @y + @radius) { return false }
-  (x - @x) * (x - @x) + (y - @y) * (y - @y) <= @radius * @radius
+// The points from one corner to the other, with both included.
+pub data Area { left: Hairs, top: Hairs, right: Hairs, bottom: Hairs }
+  where left <= right and top <= bottom
+
+pub spec fn Area.has(self, x: Int, y: Int) -> Bool { @left <= x <= @right and @top <= y <= @bottom }
+
+// It's cut across its longer side.
+pub fn Area.halves(self) -> (Area, Area) {
+  require @left < @right or @top < @bottom
+
+  if @right - @left > @bottom - @top {
+    middle = @left + (@right - @left) / 2
+    (Area { ..self, right: middle }, Area { ..self, left: middle + 1 })
+  } else {
+    middle = @top + (@bottom - @top) / 2
+    (Area { ..self, bottom: middle }, Area { ..self, top: middle + 1 })
+  }
+}
+
+pub fn Disc.bounds(self) -> Area {
+  claim every x: Int {
+    every y: Int {
+      if @covers(x, y) { result.has(x, y) }
+    }
+  }
+
+  prove every x: Int {
+    every y: Int {
+      if @covers(x, y) {
+        (x - 1024 * @x).abs() <= 1024 * @radius and (y - 1024 * @y).abs() <= 1024 * @radius
+      }
+    }
+  } by {
+    legs_are_shorter(x - 1024 * @x, y - 1024 * @y, 1024 * @radius)
+  }
+
+  Area {
+    left: (@x - @radius) * hairs_per_step,
+    top: (@y - @radius) * hairs_per_step,
+    right: (@x + @radius) * hairs_per_step,
+    bottom: (@y + @radius) * hairs_per_step,
+  }
+}
+
+pub fn Disc.covers_some_of(self, area: Area) -> Bool {
+  claim result == any x: Int {
+    any y: Int { area.has(x, y) and @covers(x, y) }
+  }
+
+  nearest_x = (@x * hairs_per_step).clamp(area.left, area.right)
+  nearest_y = (@y * hairs_per_step).clamp(area.top, area.bottom)
+  @reaches(nearest_x, nearest_y)
+}
+
+pub fn Disc.covers_all_of(self, area: Area) -> Bool {
+  claim result == every x: Int {
+    every y: Int {
+      if area.has(x, y) { @covers(x, y) }
+    }
+  }
+
+  furthest_x = if 2 * @x * hairs_per_step > area.left + area.right { area.left } else { area.right }
+  furthest_y = if 2 * @y * hairs_per_step > area.top + area.bottom { area.top } else { area.bottom }
+  @reaches(furthest_x, furthest_y)
+}
+
+fn Disc.reaches(self, x: Hairs, y: Hairs) -> Bool {
+  claim result == @covers(x, y)
+
+  (across, down) = (x - @x * hairs_per_step, y - @y * hairs_per_step)
+  reach = @radius * hairs_per_step
+  across * across + down * down <= reach * reach
 }
 
 pub fn Disc.encloses(self, inner: Disc) -> Bool {
@@ -75,4 +145,9 @@ proof fn triangle(a: Int, b: Int, r: Int, c: Int, d: Int, s: Int) {
   prove (a * a + b * b) * (c * c + d * d) <= (r * r) * (s * s)
   prove dot * dot <= (r * s) * (r * s)
   prove dot <= r * s
+}
+
+proof fn legs_are_shorter(a: Int, b: Int, r: Int) {
+  require r >= 0 and a * a + b * b <= r * r
+  claim a.abs() <= r and b.abs() <= r
 }

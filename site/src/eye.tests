@@ -1,3 +1,5 @@
+import ./helpers { is_in_eye }
+
 fn disc(x: Int, y: Int, radius: Int) -> Disc { Disc { x, y, radius } }
 
 test "a tip may touch the rim, but not cross it by a single step" {
@@ -12,7 +14,7 @@ test "a tip that lies across two holes passes" {
 
 test "a tip is stopped by the waist between two holes, though its middle is in the open" {
   eye = Eye { holes: [disc(-12, 0, 14), disc(12, 0, 14)] }
-  expect eye.is_open_at(0, 0) and not eye.admits(disc(0, 0, 10))
+  expect is_in_eye(eye, 0, 0) and not eye.admits(disc(0, 0, 10))
 }
 
 test "a tip is stopped by a speck of steel, though all of its rim is in the open" {

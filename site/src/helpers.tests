@@ -1,5 +1,6 @@
 // Ways for page tests to play, and to read the picture.
 import test_tabs { BrowserTab, TestColor, css, open_blank_tab, wait }
+import ./eye { Eye }
 import ./needle { Needle }
 import ./rope { Yarn }
 import ./smithy { Seed }
@@ -71,6 +72,11 @@ pub fn color_at(tab: BrowserTab, point: Vector) -> TestColor {
 pub fn needle_at(index: Int, seed: Seed = 7) -> Needle {
   yarns: List<Yarn> = List.filled_by(12, yarn => yarn)
   smithy.challenge(seed, index, yarns).needle
+}
+
+// Whether a point of the rules' grid is in one of the eye's holes.
+pub fn is_in_eye(eye: Eye, x: Int, y: Int) -> Bool {
+  eye.holes.any(hole => (x - hole.x).pow(2) + (y - hole.y).pow(2) <= hole.radius.pow(2))
 }
 
 // The color at a point of the rules' grid.

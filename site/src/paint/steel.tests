@@ -1,7 +1,7 @@
 import test_tabs { BrowserTab }
 import ../helpers {
-  Screen, color_on_needle, desktop, hold_for, is_open, laptop, move_to, open_game, play_holds,
-  shrink, sideways_phone, upright_phone, wait_for_next_needle,
+  Screen, color_on_needle, desktop, hold_for, is_in_eye, is_open, laptop, move_to, open_game,
+  play_holds, shrink, sideways_phone, upright_phone, wait_for_next_needle,
 }
 import ../mending { Mending }
 import ../smithy
@@ -11,7 +11,7 @@ with test_tabs
 // A pixel on the eye's edge is a blend of steel and of what's beyond, so it says nothing.
 fn is_off_the_edge(eye: Eye, x: Int, y: Int) -> Bool {
   [(2, 0), (-2, 0), (0, 2), (0, -2), (2, 2), (2, -2), (-2, 2), (-2, -2)].all(((right, down)) => {
-    eye.is_open_at(x + right, y + down) == eye.is_open_at(x, y)
+    is_in_eye(eye, x + right, y + down) == is_in_eye(eye, x, y)
   })
 }
 
@@ -20,11 +20,11 @@ fn points_by_the_edge(eye: Eye) -> List<(Int, Int)> {
   var points = List<(Int, Int)>()
   for line in -180..=180 by 24 {
     for along in -190..190 {
-      if eye.is_open_at(along, line) != eye.is_open_at(along + 1, line) {
+      if is_in_eye(eye, along, line) != is_in_eye(eye, along + 1, line) {
         points += [(along - 3, line), (along + 4, line)]
       }
 
-      if eye.is_open_at(line, along) != eye.is_open_at(line, along + 1) {
+      if is_in_eye(eye, line, along) != is_in_eye(eye, line, along + 1) {
         points += [(line, along - 3), (line, along + 4)]
       }
     }
@@ -38,7 +38,7 @@ fn points_in_lost_seats(eye: Eye, whole_eye: Eye) -> List<(Int, Int)> {
   var points = List<(Int, Int)>()
   for y in -180..=180 by 6 {
     for x in -180..=180 by 6 {
-      is_lost = whole_eye.is_open_at(x, y) and not eye.is_open_at(x, y)
+      is_lost = is_in_eye(whole_eye, x, y) and not is_in_eye(eye, x, y)
       if is_lost and is_off_the_edge(eye, x, y) { points.push((x, y)) }
     }
   }
@@ -48,7 +48,7 @@ fn points_in_lost_seats(eye: Eye, whole_eye: Eye) -> List<(Int, Int)> {
 
 fn misdrawn(tab: BrowserTab, screen: Screen, eye: Eye, points: [(Int, Int)]) -> List<(Int, Int)> {
   points.filter(((x, y)) => {
-    is_open(color_on_needle(tab, x, y, screen: screen)) != eye.is_open_at(x, y)
+    is_open(color_on_needle(tab, x, y, screen: screen)) != is_in_eye(eye, x, y)
   })
 }
 
