@@ -1,0 +1,65 @@
+import test_tabs { BoundingBox, BrowserTab, css, wait }
+import ../helpers { color_at, is_open, needle_at, open_game, play_holds }
+import ../needle { Needle }
+
+with test_tabs
+
+// A point of the stage in the window, and the length of a step there.
+data Place { center: Vector, step: F64 }
+
+fn show_in(tab: BrowserTab, width: Int, height: Int, shows_patch: Bool) -> Place {
+  tab.resize(width, height)
+  wait(50ms)
+  window = at(F64(width), F64(height))
+  stage = Stage.for_window(window)
+  (corner, scale) = (stage.corner_in(window), stage.scale_in(window))
+  if shows_patch {
+    Place { center: corner + stage.patch * scale, step: scale * stage.patch_scale }
+  } else {
+    Place { center: corner + stage.eye * scale, step: scale }
+  }
+}
+
+// Whether everything within this many steps is in the window, with no words or buttons over it.
+fn is_in_sight(tab: BrowserTab, place: Place, steps: F64) -> Bool {
+  (center, reach) = (place.center, steps * place.step)
+  window = tab.bounding_box(css("canvas"))
+  covers = tab.bounding_boxes(css(".controls, .summary, h1, .tally > *, .toolbar"))
+  reach <= center.x <= window.width - reach
+    and reach <= center.y <= window.height - reach
+    and covers.all(cover => (nearest_in(cover, center) - center).length() >= reach)
+}
+
+fn nearest_in(box: BoundingBox, point: Vector) -> Vector {
+  at(point.x.clamp(box.x, box.x + box.width), point.y.clamp(box.y, box.y + box.height))
+}
+
+// These two read the pixels as well, to be sure that the thing is drawn where it's looked for.
+fn shows_whole_eye(tab: BrowserTab, needle: Needle, width: Int, height: Int) -> Bool {
+  place = show_in(tab, width, height, false)
+  top_hole = needle.eye.holes.min_by(hole => hole.y - hole.radius) else panic("an eye has holes")
+  rim = at(F64(top_hole.x), F64(top_hole.y - top_hole.radius))
+  is_open(color_at(tab, place.center + (rim + at(0, 8)) * place.step))
+    and not is_open(color_at(tab, place.center + (rim - at(0, 8)) * place.step))
+    and is_in_sight(tab, place, 175)
+}
+
+fn shows_whole_patch(tab: BrowserTab, width: Int, height: Int) -> Bool {
+  place = show_in(tab, width, height, true)
+  on_hoop = [at(0, -290), at(-290, 0), at(290, 0)].map(point => place.center + point * place.step)
+  on_hoop.all(point => color_at(tab, point).r > color_at(tab, point).b + 50)
+    and is_in_sight(tab, place, 275)
+}
+
+test "in a small window, the controls leave the eye in sight" {
+  set_time_limit(2m)
+  expect shows_whole_eye(open_game(), needle_at(0), 600, 550)
+}
+
+test "on half of a monitor, and on a short phone, the summary leaves the patch in sight" {
+  set_time_limit(2m)
+  tab = open_game()
+  play_holds(tab, [400, 400])
+  wait(500ms)
+  expect [(960, 970), (375, 553)].filter(((x, y)) => not shows_whole_patch(tab, x, y)) == []
+}
