@@ -44,6 +44,7 @@ These hold for every rope, and for any order of presses, releases, interruptions
   - the eye of a whole rope on a desktop, and those of a thinned rope on a desktop, a laptop and a phone held either way, at pixel densities from 1 to 3;
   - the rings, the crosses, the patch's score and the count beside each seam, on a desktop and an upright phone;
   - the stitches, which strands run through the eye and which fall away, and a sample of the spots and tips, on a desktop.
+- That no words or buttons lie over the eye or the patch, in 80 windows from 320 by 320 to 1600 by 970.
 - The captions, the tally, the summary and the best score, which are read back from the page.
 
 The tests read the patch's numbers by the shapes of Liberation Serif's digits, and may misread another font's.
@@ -58,6 +59,7 @@ The rest of the rope, the giant and the harbor were only looked at. The notes of
 - A hold of under 0.3 seconds is a tap, and thrusts nothing. Nor does a hold that's broken by leaving the window, a canceled touch or opening the instructions.
 - Each hold starts from no twist, even if the rope is still unwinding from the last one.
 - The rope frays afresh for each needle. An eye is one of twelve motifs, with a seat drilled for each strand that's left.
+- In a window so small that the words would hide some of the eye or the patch, the picture rises and shrinks to clear them.
 - A rope's number decides its needles, so `?rope=7` is the same for everyone. The browser keeps your best score and whether the sound is off.
 
 ## The code

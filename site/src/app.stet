@@ -1,10 +1,12 @@
 // The page: a canvas that fills the window, and the words and buttons that lie over it.
 import browser
+import page
 import site
 import widgets/toasts
 import widgets/tooltips
 import ./controls
 import ./paint/scene
+import ./paint/stage
 import ./session
 import ./summary
 import ./toolbar
@@ -27,7 +29,14 @@ fn animate(canvas: HTMLCanvasElement) {
     sharpness = min(window.device_pixel_ratio, 2.0)
     fit(canvas, (size.x * sharpness).to_int_clamped(1), (size.y * sharpness).to_int_clamped(1))
     is_still = Window.matches_media("(prefers-reduced-motion: reduce)")
-    scene.draw(pen, session.game, size, sharpness, if is_still { 0.0 } else { F64(now) / 1000.0 })
+    framing = stage.framing(size, page.rect(".controls, .summary"), session.game.phase is :finished)
+    scene.draw(
+      pen,
+      session.game,
+      framing,
+      sharpness,
+      if is_still { 0.0 } else { F64(now) / 1000.0 },
+    )
   }
 }
 

@@ -4,7 +4,7 @@ import ./helpers {
   needle_at, open_game, play_holds, sideways_phone, upright_phone,
 }
 import ./needle { landing }
-import ./paint/stage { Stage }
+import ./paint/stage
 import ./smithy
 import ./vector { at }
 
@@ -138,9 +138,11 @@ test "on a phone, held either way, the controls fit and leave the eye clear" {
     tab.resize(width, height)
     wait(100ms)
     window = at(F64(width), F64(height))
-    stage = Stage.for_window(window)
-    corner = stage.corner_in(window) + (stage.eye - at(190, 190)) * stage.scale_in(window)
-    side = 380.0 * stage.scale_in(window)
+
+    // There's no plaque here, since on these phones the picture shouldn't have to make way for it.
+    framing = stage.framing(window, none, false)
+    corner = framing.corner + (framing.stage.eye - at(190, 190)) * framing.scale
+    side = 380.0 * framing.scale
     controls = tab.bounding_box(css(".controls"))
     expect not controls.overlaps(BoundingBox {
       x: corner.x,

@@ -72,8 +72,8 @@ li.empty-seam { background: var(--madder) }
   kbd { display: none }
 }
 
-/* This keeps the plaque from jumping as its words change. */
-@media (max-width: 520px) {
+/* This keeps the plaque from jumping as its words change, and the picture with it. */
+@media (max-width: 520px), (max-width: 760px) and (min-height: 521px) {
   [role=status] p { min-height: 2lh }
 }
 

@@ -39,7 +39,7 @@ li::before { content: counter(seam); counter-increment: seam; color: var(--hemp)
 .unsewn { color: var(--faded) }
 
 @media (max-aspect-ratio: 1) {
-  .summary { right: 50%; bottom: 0.75rem; translate: 50%; width: min(30rem, 100% - 1.5rem) }
+  .summary { right: 50%; bottom: 0.75rem; translate: 50%; width: min(30rem, 100% - 1.5rem); max-height: 50% }
 }
 
 @media (max-width: 480px), (max-height: 520px) {

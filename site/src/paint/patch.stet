@@ -10,9 +10,8 @@ import ./hands
 import ./pen {
   Pen, fill_disc, fill_path, ink, ink_path, placed, progress, stroke_line, stroke_path, stroke_ring,
 }
-import ./stage { Stage }
+import ./stage { Stage, hoop_radius }
 
-const hoop_radius = 290.0
 const yarn_width = 3.0
 const stitch_places = [-61.5, -20.5, 20.5, 61.5]
 

@@ -1,21 +1,18 @@
 // Puts the whole picture together, once for each frame.
 import browser
 import ../play { Play }
-import ../vector { Vector, polar }
+import ../vector { polar }
 import ./giant { draw_giant }
 import ./harbor { draw_harbor }
 import ./moods { mood_of }
 import ./patch { draw_patch }
 import ./pen { Pen, placed }
-import ./stage { Stage }
+import ./stage { Framing, Stage }
 import ./work { draw_work }
 
-// The window's size is in CSS pixels, and the canvas has `sharpness` of its own to each of those.
-// `seconds` moves only the scenery.
-pub fn draw(pen: Pen, game: Play, window_size: Vector, sharpness: F64, seconds: F64) {
-  stage = Stage.for_window(window_size)
-  scale = stage.scale_in(window_size) * sharpness
-  corner = stage.corner_in(window_size) * sharpness
+// The canvas has `sharpness` pixels of its own to each CSS pixel. `seconds` moves only the scenery.
+pub fn draw(pen: Pen, game: Play, framing: Framing, sharpness: F64, seconds: F64) {
+  (stage, scale, corner) = (framing.stage, framing.scale * sharpness, framing.corner * sharpness)
   pen.set_transform(scale, 0, 0, scale, corner.x, corner.y)
   pen.line_cap = :round
   pen.line_join = :round

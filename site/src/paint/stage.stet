@@ -1,5 +1,11 @@
 // Where things stand in the picture. One unit of it is one step of the grid that the rules use.
+import page { Rect }
 import ../vector { Vector, at }
+
+pub const hoop_radius = 290.0
+
+// No eye reaches further than this from its middle.
+const eye_reach = 190.0
 
 // The rope runs from `grip` to `tips`, and a thrust carries the middle of its tips to `eye`.
 pub data Stage {
@@ -50,15 +56,36 @@ const tall = Stage {
   ship_x: 600,
 }
 
-// Whichever stage can be drawn larger in a window of this size.
-pub fn Stage.for_window(window: Vector) -> Stage {
-  if wide.scale_in(window) >= tall.scale_in(window) { wide } else { tall }
+// How a stage is shown in a window. `corner` is where its top left corner is, in CSS pixels.
+pub data Framing { stage: Stage, scale: F64, corner: Vector }
+
+// The stage is as large as fits, and stands on the middle of the window's bottom edge. But if the
+// plaque of words would then hide any of the eye or the patch, the stage is raised clear of it.
+pub fn framing(window: Vector, plaque: Rect?, shows_patch: Bool) -> Framing {
+  // The style sheets change their layout at this same shape.
+  stage = if window.x > window.y { wide } else { tall }
+  scale = min(window.x / stage.size.x, window.y / stage.size.y)
+  corner = at(stage.left_in(window, scale), window.y - stage.size.y * scale)
+  (middle, reach) = if shows_patch {
+    (stage.patch, hoop_radius * stage.patch_scale)
+  } else {
+    (stage.eye, eye_reach)
+  }
+
+  subject = square_around(corner + middle * scale, reach * scale)
+  if plaque is some(box) and box.overlaps(subject) {
+    // It shrinks to keep its top in the window, though never so far that the game can't be played.
+    foot = middle.y + reach
+    smaller = (box.y / foot).clamp(scale / 2.0, scale)
+    raised = at(stage.left_in(window, smaller), box.y - foot * smaller)
+    return Framing { stage, scale: smaller, corner: raised }
+  }
+
+  Framing { stage, scale, corner }
 }
 
-pub fn Stage.scale_in(self, window: Vector) -> F64 { min(window.x / @size.x, window.y / @size.y) }
+fn Stage.left_in(self, window: Vector, scale: F64) -> F64 { (window.x - @size.x * scale) / 2.0 }
 
-// Where the stage's top left corner is in the window. It stands on the bottom edge, in the middle.
-pub fn Stage.corner_in(self, window: Vector) -> Vector {
-  spare = window - @size * @scale_in(window)
-  at(spare.x / 2.0, spare.y)
+fn square_around(middle: Vector, reach: F64) -> Rect {
+  Rect { x: middle.x - reach, y: middle.y - reach, width: 2.0 * reach, height: 2.0 * reach }
 }

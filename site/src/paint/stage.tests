@@ -10,9 +10,9 @@ data Place { center: Vector, step: F64 }
 fn show_in(tab: BrowserTab, width: Int, height: Int, shows_patch: Bool) -> Place {
   tab.resize(width, height)
   wait(50ms)
-  window = at(F64(width), F64(height))
-  stage = Stage.for_window(window)
-  (corner, scale) = (stage.corner_in(window), stage.scale_in(window))
+  box = tab.bounding_box(css(".controls, .summary"))
+  plaque = Rect { x: box.x, y: box.y, width: box.width, height: box.height }
+  Framing { stage, scale, corner } = framing(at(F64(width), F64(height)), plaque, shows_patch)
   if shows_patch {
     Place { center: corner + stage.patch * scale, step: scale * stage.patch_scale }
   } else {
