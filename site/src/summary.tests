@@ -131,3 +131,11 @@ test "a link that's been mangled still gives a rope" {
     expect caption(tab)[0].starts_with("Needle 1 of 6")
   }
 }
+
+test "on a small phone that's held sideways, none of the summary is cut off" {
+  set_time_limit(2m)
+  tab = open_game()
+  play_holds(tab, [2950, 3300, 400, 400, 400])
+  tab.resize(568, 320)
+  expect tab.is_visible("Not a strand left") and not tab.overflows_horizontally(css(".summary"))
+}

@@ -1,4 +1,4 @@
-import test_tabs { role, wait }
+import test_tabs { css, role, wait }
 import ./helpers { open_game, strain }
 
 with test_tabs
@@ -38,4 +38,12 @@ test "opening the instructions drops the rope, and Space doesn't twist it behind
   // There, Space presses the dialog's own button.
   tab.key_up("space")
   expect not tab.is_visible(role(:dialog)) and tab.is_visible("12 strands left")
+}
+
+test "on a phone that's held sideways, the instructions open at their beginning" {
+  tab = open_game()
+  tab.resize(667, 331)
+  tab.click("How to play")
+  wait(500ms)
+  expect tab.bounding_box(css("dialog h2")).y >= tab.bounding_box(role(:dialog)).y
 }
