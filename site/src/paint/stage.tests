@@ -1,5 +1,7 @@
 import test_tabs { BoundingBox, BrowserTab, css, wait }
-import ../helpers { color_at, is_open, needle_at, open_game, play_holds }
+import ../helpers {
+  color_at, is_open, is_uncut, needle_at, open_game, play_holds, windows_that_fail,
+}
 import ../needle { Needle }
 
 with test_tabs
@@ -64,33 +66,25 @@ test "on half of a monitor, and on a short phone, the summary leaves the patch i
   expect [(960, 970), (375, 553)].filter(((x, y)) => not shows_whole_patch(tab, x, y)) == []
 }
 
-// These fall on both sides of each size at which the styles change, and some are just off square.
-fn windows_that_fail(passes: fn(Int, Int) -> Bool) -> List<(Int, Int)> {
-  var failures = List<(Int, Int)>()
-  for width in [320, 375, 480, 500, 521, 600, 680, 761, 960, 1600] {
-    for height in [320, 400, 480, 520, 525, 620, 760, 970] {
-      if not passes(width, height) { failures.push((width, height)) }
-    }
-  }
-
-  failures
-}
-
 // The last needle has the longest caption.
-test "the eye is wholly in sight, in windows of every shape" {
+test "the eye and the controls are wholly in sight, in windows of every shape" {
   set_time_limit(5m)
   tab = open_game()
   play_holds(tab, [2950, 3300, 3350, 3800, 4000])
   wait(500ms)
   needle = needle_at(5)
-  expect windows_that_fail((width, height) => shows_whole_eye(tab, needle, width, height)) == []
+  expect windows_that_fail((width, height) => {
+    shows_whole_eye(tab, needle, width, height) and is_uncut(tab, ".controls")
+  }) == []
 }
 
 // A perfect patch has the widest summary.
-test "the patch is wholly in sight, in windows of every shape" {
+test "the patch and the summary are wholly in sight, in windows of every shape" {
   set_time_limit(5m)
   tab = open_game()
   play_holds(tab, [2950, 3300, 3350, 3800, 4000, 4450])
   wait(500ms)
-  expect windows_that_fail((width, height) => shows_whole_patch(tab, width, height)) == []
+  expect windows_that_fail((width, height) => {
+    shows_whole_patch(tab, width, height) and is_uncut(tab, ".summary")
+  }) == []
 }
