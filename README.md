@@ -44,7 +44,7 @@ These hold for every rope, and for any order of presses, releases, interruptions
   - the eye of a whole rope on a desktop, and those of a thinned rope on a desktop, a laptop and a phone held either way, at pixel densities from 1 to 3;
   - the rings, the crosses, the patch's score and the count beside each seam, on a desktop and an upright phone;
   - the stitches, which strands run through the eye and which fall away, and a sample of the spots and tips, on a desktop.
-- That no words or buttons lie over the eye or the patch, in 80 windows from 320 by 320 to 1600 by 970.
+- That no words or buttons lie over the eye or the patch, and that the controls, the summary and the instructions aren't cut off at the top or the sides, in 80 windows from 320 by 320 to 1600 by 970.
 - The captions, the tally, the summary and the best score, which are read back from the page.
 
 The tests read the patch's numbers by the shapes of Liberation Serif's digits, and may misread another font's.

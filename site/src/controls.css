@@ -83,8 +83,12 @@ li.empty-seam { background: var(--madder) }
 }
 
 /* On a phone that's held sideways, the plaque has to leave the needle's eye clear. */
-@media (max-height: 520px) and (min-aspect-ratio: 1) {
-  .controls { bottom: 0.4rem; left: 0.4rem; translate: 0; gap: 0.2rem 0.8rem; width: 56%; padding: 0.4rem 0.7rem }
+@media (max-height: 520px) and (orientation: landscape) {
+  .controls { bottom: 0.4rem; left: 0.4rem; translate: 0; width: 56% }
+}
+
+@media (max-height: 520px) and (orientation: landscape), (max-height: 400px) {
+  .controls { gap: 0.2rem 0.8rem; padding: 0.4rem 0.7rem }
   h2 { font-size: 1rem }
   [role=status] p { font-size: 0.78rem }
   button { min-height: 1.9rem; padding-block: 0 }

@@ -7,3 +7,6 @@ h2 { font-family: var(--font-heading); font-size: 1.7rem }
 ul { display: grid; gap: 0.5rem; margin-block: 0.8rem; padding-left: 1.2rem }
 
 b { color: var(--hemp) }
+
+/* The button takes the focus, so if it were out of sight the browser would scroll down to it. */
+footer { position: sticky; bottom: -1.5rem; margin-block: 0 -1.5rem; padding-block: 0.7rem 1rem; background: inherit }
