@@ -67,7 +67,7 @@ The rest of the rope, the giant and the harbor were only looked at. The notes of
 It's all in site/src.
 
 - **The rules** have no vars or views: disc, eye, rope, needle, motif, smithy, mending and play, each building on those before it. words and cues turn a game into text and notes.
-- **The state** is in session, records and sound.
+- **The state** is in session, records and sound. web_audio is the speaker, which the tests of sound replace.
 - **The views** are app, controls, summary and toolbar, and paint/ draws the canvas.
 
 The page uses Stet's look, icons, dialog, toasts and tooltips. It leaves out widgets/shortcuts, which runs a command when a key goes down, because the game's one key is held and let go. It leaves out extra/data_table because the six seams are a short list in a fixed order, with nothing to sort or filter.

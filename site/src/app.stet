@@ -8,13 +8,17 @@ import ./controls
 import ./paint/scene
 import ./paint/stage
 import ./session
+import ./sound { Speaker }
 import ./summary
 import ./toolbar
 import ./vector { at }
+import ./web_audio { WebAudio }
 import ./words
 
 // With this base, the built page works in any folder of a site.
 const config = site.Config { base: "./" }
+
+with Speaker = WebAudio {}
 
 fn animate(canvas: HTMLCanvasElement) {
   pen = canvas.get_context("2d") else return

@@ -1,56 +1,24 @@
-// Plays notes through the browser's Web Audio.
-import browser
+// Whether the sound is on, and the speaker that it goes to.
 import storage
 import ./cues { Note }
 
+// Notes are played in the background, and may still be sounding some seconds after the call.
+pub port Speaker {
+  wake()
+  play(notes: [Note])
+}
+
 live muted_setting = storage.slot("muted", false)
 pub live is_muted = @muted_setting.value
-
-var audio: AudioContext? = none
 
 pub fn toggle() { @muted_setting.set(not @is_muted) }
 
 // A browser allows sound only after a key, a click or a finger that lifts. So this is called for
 // each press and each release.
-pub action wake() {
-  overlap if running
-
-  if @is_muted or not window.supports("AudioContext") { return }
-  if window.supports("UserActivation") and not window.navigator.user_activation.has_been_active {
-    return
-  }
-
-  if @audio is none { @audio = AudioContext() }
-  context = @audio else return
-
-  // The game is whole without sound, so a refusal isn't reported.
-  if context.state != :running {
-    await context.resume() catch _ { return }
-  }
+pub fn wake() {
+  if not @is_muted { Speaker.wake() }
 }
 
 pub fn play(notes: [Note]) {
-  context = @audio else return
-
-  // Notes that are sent to a sleeping context would all sound at once when it woke.
-  if @is_muted or context.state != :running { return }
-  for note in notes { play_note(context, note) }
-}
-
-fn play_note(context: AudioContext, note: Note) {
-  start = context.current_time + note.delay
-  end = start + note.length
-  tone = OscillatorNode(context, type: if note.is_rough { :sawtooth } else { :triangle })
-  tone.frequency.set_value_at_time(note.hertz, start)
-  tone.frequency.exponential_ramp_to_value_at_time(note.hertz * note.bend, end)
-
-  volume = GainNode(context, gain: 0)
-  volume.gain.set_value_at_time(0, start)
-  volume.gain.linear_ramp_to_value_at_time(note.volume, start + 0.008)
-  volume.gain.exponential_ramp_to_value_at_time(0.0005, end)
-
-  tone.connect(volume)
-  volume.connect(context.destination)
-  tone.start(start)
-  tone.stop(end)
+  if not @is_muted { Speaker.play(notes) }
 }
