@@ -1,18 +1,12 @@
 import test_tabs { role, wait }
-import ./helpers { open_game }
+import ./helpers { open_game, play_holds }
 
-// It keeps the time at which its last note ends.
-type FakeSpeaker { quiet_at: Moment? = none }
+// Its notes never fade, so it takes no care in timing to catch one that's left sounding.
+type FakeSpeaker { sounding: Int = 0 }
 
 FakeSpeaker is Speaker {
   fn wake(edit self) {}
-
-  fn play(edit self, notes: [Note]) {
-    for note in notes {
-      end = Clock.now() + Duration.from_ms(((note.delay + note.length) * 1000.0).to_int_clamped(0))
-      @quiet_at = max(@quiet_at else end, end)
-    }
-  }
+  fn play(edit self, notes: [Note]) { @sounding += notes.size }
 }
 
 with test_tabs, Speaker = FakeSpeaker {}
@@ -23,8 +17,17 @@ test "the rope creaks only while the sound is on" {
   tab.click(role(:button, "Turn sound off"))
   tab.key_down("space")
   wait(1s)
-  expect Speaker.quiet_at is none
+  expect Speaker.sounding == 0
   tab.click(role(:button, "Turn sound on"))
   wait(1s)
-  expect Speaker.quiet_at is not none
+  expect Speaker.sounding > 0
+}
+
+test "turning the sound off stops the patch's tune" {
+  set_time_limit(2m)
+  tab = open_game()
+  play_holds(tab, [400, 400])
+  expect Speaker.sounding > 0
+  tab.click("Turn sound off")
+  expect Speaker.sounding == 0
 }
