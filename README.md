@@ -45,13 +45,14 @@ These hold for every rope, and for any order of presses, releases, interruptions
   - the rings, the crosses, the patch's score and the count beside each seam, on a desktop and an upright phone;
   - the stitches, which strands run through the eye and which fall away, and a sample of the spots and tips, on a desktop.
 - That no words or buttons lie over the eye or the patch, and that the controls, the summary and the instructions aren't cut off at the top or the sides, in 80 windows from 320 by 320 to 1600 by 970.
+- That muting, in this tab or another, tells the speaker to stop, and that it's sent no more notes.
 - The captions, the tally, the summary and the best score, which are read back from the page.
 
 The tests read the patch's numbers by the shapes of Liberation Serif's digits, and may misread another font's.
 
 ### Neither
 
-The rest of the rope, the giant and the harbor were only looked at. The notes of the sounds are tested, but nobody has listened to them, and nothing checks that muting silences them. The tests' browser takes the focus from a tab as it hides it, so no test hides a tab that keeps the focus.
+The rest of the rope, the giant and the harbor were only looked at. The notes of the sounds are tested, but nobody has listened to them, and no test hears what web_audio makes of them. The tests' browser takes the focus from a tab as it hides it, so no test hides a tab that keeps the focus.
 
 ## Where the brief was silent
 

@@ -7,6 +7,7 @@ type FakeSpeaker { sounding: Int = 0 }
 FakeSpeaker is Speaker {
   fn wake(edit self) {}
   fn play(edit self, notes: [Note]) { @sounding += notes.size }
+  fn hush(edit self) { @sounding = 0 }
 }
 
 with test_tabs, Speaker = FakeSpeaker {}

@@ -17,6 +17,8 @@ pub WebAudio is Speaker {
     if context.state != :running { return }
     for note in notes { play_note(context, note) }
   }
+
+  fn hush(self) { close_context() }
 }
 
 action wake_context() {
@@ -34,6 +36,16 @@ action wake_context() {
   if context.state != :running {
     await context.resume() catch _ { return }
   }
+}
+
+action close_context() {
+  overlap if running
+
+  context = @audio else return
+  @audio = none
+
+  // A browser refuses this only for a context that's closed already.
+  await context.close() catch _ { return }
 }
 
 fn play_note(context: AudioContext, note: Note) {
