@@ -71,6 +71,19 @@ test "the mouse can hold the button, and let go somewhere else" {
   expect caption(tab)[0] == "All 12 strands are through!"
 }
 
+// While another of its buttons is down, a mouse that lets go sends a mouseup and no pointerup. No
+// step of a test can hold two buttons, so this sends that event itself.
+test "letting go of the mouse's main button thrusts, though another button is still down" {
+  set_time_limit(2m)
+  tab = open_game()
+  tab.hover("Hold to twist")
+  tab.pointer_down()
+  wait(2950ms)
+  tab.fire_event(css(".scene"), "mouseup")
+  wait(500ms)
+  expect caption(tab)[0] == "All 12 strands are through!"
+}
+
 test "Enter holds the button when it has the focus" {
   set_time_limit(2m)
   tab = open_game()
