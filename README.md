@@ -38,7 +38,7 @@ These hold for every rope, and for any order of presses, releases, interruptions
 - Those two formulas, and that making a rope's needles doesn't panic.
 - That no eye is so wide that timing doesn't matter.
 - That a passing tip is clear of the steel when it's measured another way, in floating point, to within a quarter of a step.
-- That keys, mice and fingers work the button, that a second finger doesn't, and that leaving the window, hiding the tab, a canceled touch or the instructions break a hold.
+- That keys, mice and fingers work the button, that a second finger doesn't, that a mouse can let go while its other button is down, and that leaving the window, hiding the tab, a canceled touch or the instructions break a hold.
 - That the kink comes at five seconds on the page's clock, at 20, 60 and 144 frames a second.
 - What's on the canvas, which is read back from its pixels for a few ropes:
   - the eye of a whole rope on a desktop, and those of a thinned rope on a desktop, a laptop and a phone held either way, at pixel densities from 1 to 3;

@@ -15,14 +15,27 @@ pub fn release_key(event: KeyEvent) {
   session.release(:key(event.key))
 }
 
+// A pen has buttons as a mouse does, and counts as one.
+fn holder_of(event: PointerEvent) -> session.Holder {
+  if event.touch { :finger(event.id) } else { :mouse }
+}
+
+fn press_pointer(event: PointerEvent) {
+  // A browser would follow a tap with a mouseup, which would let go for the mouse.
+  if event.touch { event.prevent_default() }
+  if event.button == 0 { session.press(holder_of(event)) }
+}
+
 // A press anywhere in this twists the rope. With a handler for moves, it goes on hearing the
-// pointer when that strays outside it.
+// pointer when that strays outside it. While another button is down, only mouseup tells that the
+// main one has been let go.
 pub view HoldArea(children: view(), ...div) {
   <div
-    on.pointerdown={if event.button == 0 { session.press(:pointer(event.id)) }}
+    on.pointerdown={press_pointer(event)}
     on.pointermove={}
-    on.pointerup={session.release(:pointer(event.id))}
-    on.pointercancel={session.cancel(:pointer(event.id))}
+    on.pointerup={session.release(holder_of(event))}
+    on.mouseup={if event.button == 0 { session.release(:mouse) }}
+    on.pointercancel={session.cancel(holder_of(event))}
     on.contextmenu.prevent={}
     ...
   >

@@ -109,6 +109,17 @@ test "a second finger or a key doesn't let go for the first finger" {
   expect caption(tab)[0] == "All 12 strands are through!"
 }
 
+test "a finger's tap doesn't let go for the mouse" {
+  set_time_limit(2m)
+  tab = open_game()
+  tab.hover("Hold to twist")
+  tab.pointer_down()
+  wait(1s)
+  tab.tap(role(:img))
+  wait(1s)
+  expect strain(tab) == "40"
+}
+
 test "a canceled touch or a hidden tab lets the rope go slack, and costs nothing" {
   set_time_limit(2m)
   tab = open_game()

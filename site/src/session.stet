@@ -6,7 +6,7 @@ import ./records
 import ./smithy { Seed }
 import ./sound
 
-pub type Holder = key(Text) | pointer(Int)
+pub type Holder = key(Text) | finger(Int) | mouse
 
 pub var game = Play(seed_in_address() else any_seed())
 
