@@ -72,7 +72,7 @@ pub fn Needle.thread(self, release: Release) -> Threading {
   claim result.release == release
 
   // Nobody who lets go at the right time loses a strand.
-  claim if (release - @sweet_spot).abs() <= leeway { result.peeled.is_empty() }
+  claim if (release - @sweet_spot).abs() <= 30 { result.peeled.is_empty() }
 
   var passed = List<Strand>(), peeled = List<Strand>()
   for strand in @bundle {
