@@ -11,6 +11,14 @@ It's written in Stet, whose pages are experimental. It has been tried only in Ch
     stet test           # runs the tests, of which the page's need Chromium
     stet release        # writes the site to site/dist
 
+## Questions for the owner
+
+The brief doesn't settle these.
+
+1. **May a needle be impossible to miss?** A strand that's near the rope's axis hardly moves, so about one eye in fifty takes a lone strand at every twist. On rope 3, a first hold of 0.4 seconds leaves one strand, which can't miss the fifth needle. Keeping strands away from the axis would end that, but would change the needles of ropes that have been shared.
+2. **Should a slow device play in slow motion?** At 10 frames a second the kink takes ten seconds, which makes the game easier, and its scores look like anyone else's. Keeping to the real clock would let a slow frame jump over the sweet spot.
+3. **Should a reload keep the game?** It now loses the seams so far. The first rope of a visit is lost too, unless a link chose it, since only later ropes are put in the address. The seams could be saved, and every rope put in the address, so that a reload no longer deals a new one.
+
 ## The rules that it keeps
 
 ### Proved
@@ -29,14 +37,14 @@ These hold for every rope, and for any order of presses, releases, interruptions
 ### Where the proofs stop
 
 - They take two formulas as given: where a tip is at each twist, and how far the rope unwinds.
-- Time moves on only as a frame is drawn, and by 50 ms at most. So below 20 frames a second the whole game slows down, and five seconds takes longer. A hold that's begun during a verdict counts from when the next needle comes up.
+- Time moves on only as a frame is drawn, and by 50 ms at most. So a hold is counted in whole frames, and may be out by one. Below 20 frames a second the whole game slows down, and five seconds takes longer. A hold that's begun during a verdict counts from when the next needle comes up.
 - They begin once a key or a finger has become a press or a release, and end at the game's state. They say nothing of a call that panics.
 - A few claims go on into the drawing, and rely on Stet's experimental model of a page. The routine that draws a thread beyond the eye is given only strands that passed, and is called as many times as there are of those. Only a peeled strand is given the motion of falling away. The patch is told to write the real score, and each side is given its own seam's count and stitches. What those routines then put on the canvas is only tested.
 
 ### Only tested
 
 - Those two formulas, and that making a rope's needles doesn't panic.
-- That no eye is so wide that timing doesn't matter.
+- That no eye for a whole rope is so wide that timing doesn't matter. One for a thinned rope can be.
 - That a passing tip is clear of the steel when it's measured another way, in floating point, to within a quarter of a step.
 - That keys, mice and fingers work the button, that a second finger doesn't, that a mouse can let go while its other button is down, and that leaving the window, hiding the tab, a canceled touch or the instructions break a hold.
 - That the kink comes at five seconds on the page's clock, at 20, 60 and 144 frames a second.
