@@ -30,7 +30,8 @@ pub fn windows_that_fail(passes: fn(Int, Int) -> Bool) -> List<(Int, Int)> {
   failures
 }
 
-// Whether a box of words lies within the window and shows its heading, with nothing off to one side.
+// Whether a box of words lies within the window and shows its heading, with nothing off to one
+// side.
 pub fn is_uncut(tab: BrowserTab, selector: Str) -> Bool {
   (box, window) = (tab.bounding_box(css(selector)), tab.bounding_box(css("canvas")))
   0.0 <= box.x <= window.width - box.width
