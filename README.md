@@ -11,13 +11,23 @@ It's written in Stet, whose pages are experimental. It has been tried only in Ch
     stet test           # runs the tests, of which the page's need Chromium
     stet release        # writes the site to site/dist
 
-## Questions for the owner
+## Practice
 
-The brief doesn't settle these.
+Each row of the summary says how its release went, and opens practice of that needle. So does a link such as `?rope=7&practice=6`, which deals a rope if it names no valid one. A `practice` other than 1 to 6 is ignored, and a game under way offers none.
 
-1. **May a needle be impossible to miss?** A strand that's near the rope's axis hardly moves, so about one eye in fifty takes a lone strand at every twist. On rope 3, a first hold of 0.4 seconds leaves one strand, which can't miss the fifth needle. Keeping strands away from the axis would end that, but would change the needles of ropes that have been shared.
-2. **Should a slow device play in slow motion?** At 10 frames a second the kink takes ten seconds, which makes the game easier, and its scores look like anyone else's. Keeping to the real clock would let a slow frame jump over the sweet spot.
-3. **Should a reload keep the game?** It now loses the seams so far. The first rope of a visit is lost too, unless a link chose it, since only later ropes are put in the address. The seams could be saved, and every rope put in the address, so that a reload no longer deals a new one.
+- **A try** sets out with twelve strands, at the needle that a whole rope meets in the game, and that needle then comes back. It plays as the game does, except that a fresh press ends a verdict at once and starts the next hold.
+- **The counts** are of tries, clean tries and the current run of clean ones. A landing or a kink is a try, and a kink or a peeled strand ends the run. Taps and broken holds count for nothing.
+- **The gauge** runs from half a second early to half a second late. Its band is the unbroken run of releases round the sweet spot that lose no strand. It marks the last five landings, with a dot for a clean one and a cross for any other, and one that's beyond the gauge sits at its end.
+- **Full chalk** rings all twelve strands, and changes no verdict.
+- **Show me** has the giant twist to the sweet spot, hold still for a second and thrust, which isn't a try. Until he lets go, a press takes over from no twist, and an interruption ends it.
+- **Each needle keeps its counts and marks** until you leave practice. Switching needles, leaving or "Show me" breaks a hold, and does nothing during a flight.
+- **Leaving** goes back to your finished patch, or starts a game on the rope if you came by a link. Nothing done in practice changes a patch, its score or the best score.
+
+## What the owner has settled
+
+- **A needle may be impossible to miss,** since shared ropes must keep their needles. A strand that's near the rope's axis hardly moves, so about one eye in fifty takes a lone strand at every twist.
+- **A slow device plays in slow motion.** At 10 frames a second the kink takes ten seconds, and the score counts as any other does.
+- **A reload keeps no game, and no practice counts.**
 
 ## The rules that it keeps
 
