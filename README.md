@@ -2,7 +2,7 @@
 
 A one-button game on a 2D canvas. A giant has a patch to sew, six oddly shaped needles, and only a frayed ship's rope of twelve strands for thread.
 
-**Hold** Space, the button or anywhere on the picture to twist the rope, and **let go** to thrust it at the eye. Spots on the needle show where the strands point. The rope unwinds as it flies, so let go just after they line up. At first, chalk rings show where the strands would land, but the chalk runs out. Strands that miss peel off for good, and the patch at the end shows how thick each seam was. You score a point for each strand in each seam, out of 72.
+**Hold** Space, the button or anywhere on the picture to twist the rope, and **let go** to thrust it at the eye. Spots on the needle show where the strands point. The rope unwinds as it flies, so let go about a third of a second after they line up. At first, chalk rings show where the strands would land, but the chalk runs out. Strands that miss peel off for good, and the patch at the end shows how thick each seam was. You score a point for each strand in each seam, out of 72.
 
 It's written in Stet, whose pages are experimental. It has been tried only in Chromium.
 

@@ -44,7 +44,8 @@ test "a perfect game, in which the chalk runs out" {
   expect caption(tab)[1]
     == "The chalk is running out, and marks only 6 strands. Watch the spots too."
   play_holds(tab, [3350, 3800, 4000])
-  expect caption(tab)[1].starts_with("No chalk left.")
+  expect caption(tab)[1]
+    == "No chalk left. Let go about a third of a second after the spots line up."
   play_holds(tab, [4450])
   expect tab.is_visible("A patch for the ages") and tab.is_visible("Rope No. 7 scored 72 of 72.")
 }

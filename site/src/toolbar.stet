@@ -45,7 +45,7 @@ view Help(on.close) {
       </li>
       <li>
         <b>"Let go"</b>
-        " to thrust. The rope unwinds as it flies, so let go just after the spots line up with the eye. While the chalk lasts, rings show where the strands would land."
+        " to thrust. The rope unwinds as it flies, so let go about a third of a second after the spots line up with the eye. While the chalk lasts, rings show where the strands would land."
       </li>
       <li>
         <b>"Strands that strike the steel peel off"</b>

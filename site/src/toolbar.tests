@@ -60,3 +60,9 @@ test "the instructions open with nothing cut off, in windows of every shape" {
     is_readable
   }) == []
 }
+
+test "the instructions say how long after the spots line up to let go" {
+  tab = open_game()
+  tab.click("How to play")
+  expect tab.has_text(role(:dialog), "let go about a third of a second after the spots line up")
+}

@@ -33,7 +33,7 @@ fn advice(challenge: Challenge) -> Text {
   } else if challenge.chalked > 0 {
     "The chalk is running out, and marks only {strands(challenge.chalked)}. Watch the spots too."
   } else {
-    "No chalk left. The rope unwinds as it flies, so let go just after the spots line up."
+    "No chalk left. Let go about a third of a second after the spots line up."
   }
 }
 
