@@ -35,8 +35,9 @@ progress {
 }
 
 .high progress { --fill: var(--madder) }
-progress::-webkit-progress-bar { background: none }
+progress::-webkit-progress-bar { height: 100%; background: none }
 progress::-webkit-progress-value {
+  height: 100%;
   background: repeating-linear-gradient(120deg, var(--fill) 0 7px, rgb(0 0 0 / 0.4) 7px 9px), var(--fill);
   transition: none;
 }
