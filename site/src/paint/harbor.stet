@@ -7,6 +7,9 @@ import ./stage { Stage }
 // The sky and the sea run this far past the stage, to fill a window of any shape.
 const bleed = 4000.0
 
+// The moon's dark side isn't painted, so no star may be put behind it.
+const moon_radius = 31.0
+
 const silhouette = "#151a33"
 const lamplight = "#ffd98a"
 
@@ -43,6 +46,7 @@ fn draw_sky(pen: Pen, stage: Stage, seconds: F64) {
 
   for i in 0..90 {
     star = at(scatter(i, 12.9) * 2000.0 - 360.0, stage.horizon - 120.0 - scatter(i, 78.2) * 700.0)
+    if (star - stage.moon).length() < moon_radius + 3.0 { continue }
     twinkle = 0.5 + 0.3 * (seconds * 1.3 + F64(i)).sin()
     fill_disc(pen, star, 0.8 + scatter(i, 3.7) * 1.3, "rgb(255 244 220 / {twinkle.to_fixed(2)})")
   }
