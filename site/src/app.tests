@@ -14,16 +14,34 @@ test "the chalk rings turn green where the tips would land, and only at the righ
   set_time_limit(2m)
   tab = open_game(is_full_size: true)
   needle = needle_at(0)
-  tips = needle.bundle.map(strand => landing(strand, needle.sweet_spot))
+
+  // This is the first frame after the sweet spot, which is at 2939.
+  tips = needle.bundle.map(strand => landing(strand, 2950))
   expect not tips.any(tip => is_green(color_on_needle(tab, tip.x, tip.y)))
   tab.key_down("space")
-  wait(Duration.from_ms(needle.sweet_spot + 25))
+  wait(2950ms)
   expect tips.all(tip => is_green(color_on_needle(tab, tip.x, tip.y)))
 
   // At a twist of 3500, four strands would miss.
-  wait(Duration.from_ms(3500 - needle.sweet_spot - 25))
+  wait(550ms)
   late_tips = needle.bundle.map(strand => landing(strand, 3500))
   expect late_tips.count(tip => is_green(color_on_needle(tab, tip.x, tip.y))) == 8
+}
+
+test "a ring that would pass has a white tick, which one that would miss hasn't" {
+  set_time_limit(2m)
+  tab = open_game(is_full_size: true)
+  tab.key_down("space")
+  wait(3300ms)
+  needle = needle_at(0)
+  passed = needle.thread(3300).passed
+  expect passed.size == 9
+  for strand in needle.bundle {
+    tip = landing(strand, 3300)
+    is_ticked = color_on_needle(tab, tip.x + 11, tip.y - 6)
+      == TestColor { r: 255, g: 255, b: 255, a: 255 }
+    expect is_ticked == passed.has(strand)
+  }
 }
 
 test "after a late release, a cross marks each strand that struck the steel, and no other" {

@@ -29,7 +29,7 @@ pub fn caption(game: Play, challenge: Challenge) -> Caption {
 
 fn advice(challenge: Challenge) -> Text {
   if challenge.chalked >= challenge.needle.bundle.size {
-    "Hold to twist the rope. Let go when every chalk ring is green."
+    "Hold to twist the rope. Let go when every chalk ring has a green tick."
   } else if challenge.chalked > 0 {
     "The chalk is running out, and marks only {strands(challenge.chalked)}. Watch the spots too."
   } else {

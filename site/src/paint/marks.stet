@@ -6,7 +6,7 @@ import ../rope { Release, Twist, strand_count, tip_radius }
 import ../smithy { Challenge }
 import ../vector { Vector, at }
 import ./dyes { yarn_color }
-import ./pen { Pen, fill_disc, ink, progress, stroke_line, stroke_ring }
+import ./pen { Pen, fill_disc, ink, progress, stroke_line, stroke_ring, stroke_through }
 
 const radius = F64(tip_radius)
 const solid_line: List<Int> = []
@@ -39,7 +39,8 @@ pub fn draw_spots(pen: Pen, challenge: Challenge, twist: Twist, to_tips: Vector)
   pen.global_alpha = 1
 }
 
-// A ring where a tip would land after this release, which turns green if it would pass.
+// A ring where a tip would land after this release. If it would pass, the ring turns green, and
+// gains a tick for those who can't tell that from white.
 pub fn draw_chalk(pen: Pen, challenge: Challenge, release: Release) {
   for i, strand in challenge.needle.bundle {
     if i == challenge.chalked { break }
@@ -47,7 +48,15 @@ pub fn draw_chalk(pen: Pen, challenge: Challenge, release: Release) {
     would_pass = challenge.needle.eye.admits(tip)
     if would_pass { fill_disc(pen, center_of(tip), radius, "#1f8f56") }
     stroke_ring(pen, center_of(tip), radius - 1.5, 3, if would_pass { success } else { chalk })
+    if would_pass { draw_tick(pen, center_of(tip)) }
   }
+}
+
+// It reaches just past the ring, so that it can be made out on a phone and hides no neighbor.
+fn draw_tick(pen: Pen, center: Vector) {
+  points = [center + at(-8, 4), center + at(-2, 10), center + at(12, -6)]
+  stroke_through(pen, points, 6, ink)
+  stroke_through(pen, points, 3.5, chalk)
 }
 
 // A cross where each strand struck the steel.
