@@ -10,6 +10,8 @@
   --faded: #c9c0cf;
   --hemp: #e9b44c;
   --madder: #ee5d50;
+  --title-size: clamp(1.4rem, min(3.3vw, 5.4vh), 4rem);
+  --under-title: calc(1.95rem + 2 * var(--title-size)) auto auto 1.5rem;
 }
 
 body { background: var(--night) }
@@ -28,26 +30,20 @@ main { color: var(--cream); background: none }
 }
 
 /* A press on the title falls through to the picture. */
-main > header {
+h1 {
   position: fixed;
   z-index: 1;
   top: 1.25rem;
   left: 1.5rem;
-  display: grid;
-  gap: 0.7rem;
+  max-width: 7em;
+  font-size: var(--title-size);
+  font-style: italic;
+  line-height: 1;
   pointer-events: none;
 }
 
-h1 {
-  max-width: 6em;
-  font-size: clamp(1.4rem, min(3.3vw, 5.4vh), 4rem);
-  font-style: italic;
-  line-height: 1;
-}
-
 @media (max-aspect-ratio: 1) {
-  main > header { top: 0.9rem; left: 1rem; gap: 0.5rem }
-  h1 { max-width: none; font-size: clamp(1.3rem, 6.4vw, 2.6rem) }
+  h1 { top: 0.9rem; left: 1rem; max-width: none; font-size: clamp(1.3rem, 6.4vw, 2.6rem) }
 }
 
 dialog { border-color: rgb(248 236 210 / 0.16); background: #16172e; color: var(--cream) }

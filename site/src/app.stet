@@ -60,10 +60,7 @@ view Page() {
     on.keydown={if event.key == " " and @caption is not none { controls.press_key(event) }}
     on.keyup={controls.release_key(event)}
   >
-    <header>
-      <h1>"The Giant’s Needle"</h1>
-      if @caption is not none { <controls.Tally/> }
-    </header>
+    <h1>"The Giant’s Needle"</h1>
     <controls.HoldArea class="scene">
       <canvas
         role="img"
@@ -76,7 +73,9 @@ view Page() {
         }
         on.mount={await animate(element)}
       ></canvas>
-      if @caption is some(caption) { <controls.Controls caption={caption}/> }
+      if @caption is some(caption) {
+        <controls.Controls caption={caption}><controls.Tally/></controls.Controls>
+      }
     </controls.HoldArea>
     if @caption is none { <summary.Summary mending={session.game.mending}/> }
     <toolbar.Toolbar/>

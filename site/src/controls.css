@@ -1,8 +1,8 @@
+/* It's centered by its margins, since a transform would keep a fixed child inside it. */
 .controls {
   position: absolute;
-  bottom: 1rem;
-  left: 47%;
-  translate: -50%;
+  inset: auto 6% 1rem 0;
+  margin-inline: auto;
   display: grid;
   grid-template-columns: 1fr auto;
   gap: 0.5rem 1.1rem;
@@ -48,7 +48,14 @@ button.held { translate: 0 2px; filter: brightness(0.85) }
 
 kbd { border: 1px solid rgb(0 0 0 / 0.35); background: none; color: inherit; font-size: 0.7rem }
 
-.tally { display: grid; gap: 0.35rem; color: var(--faded); font-size: 0.9rem }
+.tally {
+  position: fixed;
+  inset: var(--under-title);
+  display: grid;
+  gap: 0.35rem;
+  color: var(--faded);
+  font-size: 0.9rem;
+}
 
 ol { display: flex; gap: 0.3rem; margin: 0; padding: 0; list-style: none }
 
@@ -78,14 +85,16 @@ li.empty-seam { background: var(--madder) }
   [role=status] p { min-height: 2lh }
 }
 
+/* In the upright picture, the giant's hat is under the title. */
 @media (max-aspect-ratio: 1) {
-  .controls { bottom: 0.75rem; left: 50% }
-  .tally { display: flex; gap: 0.7rem; align-items: center }
+  .controls { inset: auto 0 0.75rem }
+  .tally { position: static; grid-column: 1 / -1; display: flex; justify-content: space-between; align-items: center; font-size: 0.8rem }
+  li { width: 1.45rem; height: 1.45rem; font-size: 0.75rem }
 }
 
 /* On a phone that's held sideways, the plaque has to leave the needle's eye clear. */
 @media (max-height: 520px) and (orientation: landscape) {
-  .controls { bottom: 0.4rem; left: 0.4rem; translate: 0; width: 56% }
+  .controls { inset: auto auto 0.4rem 0.4rem; width: 56% }
 }
 
 @media (max-height: 520px) and (orientation: landscape), (max-height: 400px) {

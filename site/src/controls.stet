@@ -43,10 +43,12 @@ pub view HoldArea(children: view(), ...div) {
   </div>
 }
 
-pub view Controls(caption: words.Caption) {
+// The children are in the plaque, unless their styles find them room under the title.
+pub view Controls(caption: words.Caption, children: view()) {
   live strain = session.game.twist() * 100 / kink_twist
 
   <div class="controls">
+    children()
     <div role="status">
       <h2>{caption.headline}</h2>
       <p>{caption.detail}</p>

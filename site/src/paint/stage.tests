@@ -1,4 +1,4 @@
-import test_tabs { BoundingBox, BrowserTab, css, wait }
+import test_tabs { BoundingBox, BrowserTab, TestColor, css, wait }
 import ../helpers {
   color_at, is_open, is_uncut, needle_at, open_game, play_holds, windows_that_fail,
 }
@@ -56,6 +56,20 @@ fn shows_whole_patch(tab: BrowserTab, width: Int, height: Int) -> Bool {
 test "in a small window, the controls leave the eye in sight" {
   set_time_limit(2m)
   expect shows_whole_eye(open_game(), needle_at(0), 600, 550)
+}
+
+// The hat reaches from 250 above the bridge of his nose to 70 above it, and 195 to each side.
+test "on an upright phone, the tally is clear of the giant's hat" {
+  set_time_limit(2m)
+  tab = open_game()
+  for (width, height) in [(320, 480), (360, 640), (375, 553), (375, 667), (390, 844)] {
+    eye = show_in(tab, width, height, false)
+    (nose, step) = (eye.center + (tall.face - tall.eye) * eye.step, eye.step * tall.giant_scale)
+    corner = nose - at(195, 250) * step
+    hat = BoundingBox { x: corner.x, y: corner.y, width: 390.0 * step, height: 180.0 * step }
+    expect color_at(tab, nose - at(0, 210) * step) == TestColor { r: 125, g: 52, b: 64, a: 255 }
+    expect tab.is_visible("12 strands left") and not tab.bounding_box(css(".tally")).overlaps(hat)
+  }
 }
 
 test "on half of a monitor, and on a short phone, the summary leaves the patch in sight" {
