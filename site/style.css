@@ -44,6 +44,9 @@ h1 {
 
 @media (max-aspect-ratio: 1) {
   h1 { top: 0.9rem; left: 1rem; max-width: none; font-size: clamp(1.3rem, 6.4vw, 2.6rem) }
+
+  /* At the bottom they'd cover the summary's buttons. Here they stop short of the toolbar. */
+  .toasts { --toasts-inset: 0.5rem auto auto 0.5rem; width: min(22rem, 100% - 7rem) }
 }
 
 dialog { border-color: rgb(248 236 210 / 0.16); background: #16172e; color: var(--cream) }

@@ -124,6 +124,20 @@ test "a dare has the score, and a link to the same rope" {
   expect tab.is_visible("Copied your score and a link to this rope.")
 }
 
+test "on an upright phone, the message that a dare was copied covers no button" {
+  set_time_limit(2m)
+  tab = open_game()
+  play_holds(tab, [400, 400])
+  tab.click("Dare a friend")
+  for (width, height) in [(320, 480), (375, 553), (390, 844)] {
+    tab.resize(width, height)
+    wait(500ms)
+    toast = tab.bounding_box(css(".toast"))
+    expect toast.x >= 0.0 and toast.y >= 0.0
+    expect not tab.bounding_boxes(css(".summary, .toolbar")).any(box => box.overlaps(toast))
+  }
+}
+
 test "a link that's been mangled still gives a rope" {
   set_time_limit(2m)
   tab = open_game()
