@@ -1,13 +1,14 @@
 // One patch: its seams so far, and the strands that are left to sew the rest.
 import ./motif { Motif }
-import ./needle { Threading }
+import ./needle { Threading, Timing }
 import ./rope { Release, Yarn, strand_count }
 import ./smithy { Challenge, Seed, needle_count }
 
 pub const perfect_score = needle_count * strand_count
 
-// A seam is sewn with the yarns that passed through its needle. After a kink there are none.
-pub data Seam { motif: Motif, yarns: List<Yarn>, is_kinked: Bool = false }
+// A seam is sewn with the yarns that passed through its needle. After a kink there are none, and
+// there was no release to time.
+pub data Seam { motif: Motif, yarns: List<Yarn>, timing: Timing? = none, is_kinked: Bool = false }
 
 pub type Mending {
   pub readonly seed: Seed,
@@ -50,7 +51,9 @@ pub fn Mending.thrust(edit self, release: Release) -> Threading {
   require @next is not none
   claim if old @next is some(next) {
     identical(result, next.needle.thread(release))
-      and @seams == old @seams + [Seam { motif: next.motif, yarns: @survivors }]
+      and @seams
+        == old @seams
+          + [Seam { motif: next.motif, yarns: @survivors, timing: next.needle.timing(result) }]
   }
 
   claim @survivors == result.passed.map(strand => strand.yarn)
@@ -61,7 +64,7 @@ pub fn Mending.thrust(edit self, release: Release) -> Threading {
   threading = next.needle.thread(release)
   @survivors = threading.passed.map(strand => strand.yarn)
   @peeled_count += threading.peeled.size
-  @seams.push(Seam { motif: next.motif, yarns: @survivors })
+  @seams.push(Seam { motif: next.motif, yarns: @survivors, timing: next.needle.timing(threading) })
   @next = next_challenge(@seed, @seams.size, @survivors)
   threading
 }

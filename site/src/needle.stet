@@ -81,3 +81,13 @@ pub fn Needle.thread(self, release: Release) -> Threading {
 
   Threading { release, passed, peeled }
 }
+
+// How a release went. `late_ms` is below 0 for one that came before the sweet spot.
+pub data Timing { late_ms: Int, is_clean: Bool }
+
+pub fn Needle.timing(self, threading: Threading) -> Timing {
+  claim @sweet_spot + result.late_ms == threading.release
+  claim result.is_clean == (threading.peeled.size == 0)
+
+  Timing { late_ms: threading.release - @sweet_spot, is_clean: threading.peeled.is_empty() }
+}

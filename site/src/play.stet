@@ -64,7 +64,11 @@ spec fn shows_what_was_sewn(phase: Phase, mending: Mending) -> Bool {
     :landed(challenge, threading) => {
       identical(threading, challenge.needle.thread(threading.release))
         and mending.survivors == threading.passed.map(strand => strand.yarn)
-        and mending.seams.last() == Seam { motif: challenge.motif, yarns: mending.survivors }
+        and mending.seams.last() == Seam {
+          motif: challenge.motif,
+          yarns: mending.survivors,
+          timing: challenge.needle.timing(threading),
+        }
     }
     :kinked(challenge) => mending.seams.last()
       == Seam { motif: challenge.motif, yarns: [], is_kinked: true }

@@ -37,6 +37,7 @@ li { display: flex; flex-wrap: wrap; gap: 0 0.45rem; margin: 0; padding: 0.3rem 
 li::before { content: counter(seam); counter-increment: seam; color: var(--hemp) }
 .motif { flex: 1 }
 .motif::first-letter { text-transform: uppercase }
+small { flex-basis: 100%; color: var(--faded); text-align: end }
 .unsewn { color: var(--faded) }
 
 @media (max-width: 900px) {

@@ -36,7 +36,10 @@ pub view Summary(mending: Mending) {
     <ol aria-label="Seams, clockwise from the top">
       for index in 0..needle_count {
         if mending.seams.get(index) is some(seam) {
-          <li><span class="motif">{seam.motif.name}</span>" "<b>{words.thickness(seam)}</b></li>
+          <li>
+            <span class="motif">{seam.motif.name}</span>" "<b>{words.thickness(seam)}</b>
+            if seam.timing is some(timing) { " "<small>{words.how_it_went(timing)}</small> }
+          </li>
         } else {
           <li class="unsewn">"No rope left"</li>
         }

@@ -18,13 +18,17 @@ fn drawn_thickness(tab: BrowserTab, side: Int) -> Int {
   (bright_pixels + 1) / 3
 }
 
-test "the finished patch and its list show how thick each seam was" {
+test "the finished patch and its list show how thick each seam was, and how its release went" {
   set_time_limit(5m)
   tab = open_game()
   play_holds(tab, [2950, 3400, 5100, 3950, 4100, 4350])
   expect tab.texts(css(".summary li")) == [
-    "Toadstool 12 strands", "Fish 9 strands", "Trident kinked",
-    "Serpent 5 strands", "Lightning 4 strands", "Coral 3 strands",
+    "Toadstool 12 strands clean",
+    "Fish 9 strands 0.11 seconds late",
+    "Trident kinked",
+    "Serpent 5 strands 0.15 seconds late",
+    "Lightning 4 strands 0.11 seconds late",
+    "Coral 3 strands 0.12 seconds early",
   ]
   expect tab.texts(css(".summary h2")) == ["It’ll hold till Tuesday"]
   expect tab.is_visible("Rope No. 7 scored 33 of 72.")
@@ -55,7 +59,8 @@ test "losing every strand ends the game early, and the same rope can be tried ag
   tab = open_game()
   play_holds(tab, [400, 400])
   expect tab.is_visible("Not a strand left")
-  expect tab.texts(css(".summary li"))[1..3] == ["Fish 0 strands", "No rope left"]
+  expect tab.texts(css(".summary li"))[1..3]
+    == ["Fish 0 strands 2.89 seconds early", "No rope left"]
 
   // A Space that was meant for the rope doesn't wipe the result.
   tab.press("space")

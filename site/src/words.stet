@@ -1,6 +1,6 @@
 // What the page says about the game.
 import ./mending { Mending, Seam }
-import ./needle { Needle, Threading }
+import ./needle { Threading, Timing }
 import ./play { Play }
 import ./smithy { Challenge, needle_count }
 
@@ -10,7 +10,7 @@ pub fn caption(game: Play, challenge: Challenge) -> Caption {
   match game.phase {
     :landed(_, threading) => Caption {
       headline: outcome(threading),
-      detail: timing(challenge.needle, threading),
+      detail: remark(challenge.needle.timing(threading)),
     }
     :kinked(_) => Caption {
       headline: "Kinked!",
@@ -43,12 +43,16 @@ fn outcome(threading: Threading) -> Text {
   if passed == 1 { "The last strand is through!" } else { "All {passed} strands are through!" }
 }
 
-fn timing(needle: Needle, threading: Threading) -> Text {
-  if threading.peeled.is_empty() { return "Not one touched the steel." }
-  late_ms = threading.release - needle.sweet_spot
-  seconds = (F64(late_ms.abs()) / 1000.0).to_fixed(2)
-  "You let go {seconds} seconds {if late_ms > 0 { "late" } else { "early" }}."
+fn remark(timing: Timing) -> Text {
+  if timing.is_clean { "Not one touched the steel." } else { "You let go {how_it_went(timing)}." }
 }
+
+pub fn how_it_went(timing: Timing) -> Text {
+  if timing.is_clean { return "clean" }
+  "{seconds(timing.late_ms.abs())} seconds {if timing.late_ms > 0 { "late" } else { "early" }}"
+}
+
+fn seconds(ms: Int) -> Text { (F64(ms) / 1000.0).to_fixed(2) }
 
 pub fn strands(count: Int) -> Text { count.with_noun("strand", "strands") }
 

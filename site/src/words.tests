@@ -1,3 +1,4 @@
+import ./needle { Needle }
 import ./rope { Strand }
 
 test praise {

@@ -90,8 +90,11 @@ test "on an upright phone, a patch that ran out of rope has 0 beside the seams t
   set_time_limit(5m)
   tab = open_game()
   play_holds(tab, [3500, 3300, 400, 400])
-  expect tab.texts(css(".summary li"))[2..5]
-    == ["Trident 1 strand", "Serpent 0 strands", "No rope left"]
+  expect tab.texts(css(".summary li"))[2..5] == [
+    "Trident 1 strand 2.94 seconds early",
+    "Serpent 0 strands 3.40 seconds early",
+    "No rope left",
+  ]
   wait(2500ms)
   expect numbers_on_patch(tab, upright_phone, 0.88)
     == Numbers { score: "17", out_of: "72", seams: ["8", "8", "1", "0", "0", "0"] }
