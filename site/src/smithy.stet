@@ -8,6 +8,7 @@ import ./rope { Strand, Twist, Yarn, on_arrival }
 import ./vector { Vector, at }
 
 pub const needle_count = 6
+pub type NeedleIndex = Int where 0 <= it < needle_count
 
 // The same seed always gives the same needles, so friends can try the same rope.
 pub type Seed = Int where 1 <= it <= 99_999

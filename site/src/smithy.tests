@@ -2,8 +2,6 @@ import ./needle { landing }
 import ./rope { kink_twist, least_release, strand_count, tip_radius }
 import ./vector { polar }
 
-type Index = Int where 0 <= it < needle_count
-
 fn whole_rope() -> List<Yarn> { List.filled_by(strand_count, yarn => yarn) }
 
 test "every motif has a place for each strand" {
@@ -25,7 +23,7 @@ test "an eye has seats only for the strands that are left" {
 
 // A tight rope can slip through a roomy eye a second time, near the kink, and the brief allows
 // that.
-test "no eye is so wide that timing doesn't matter" (seed: Seed, index: Index) {
+test "no eye is so wide that timing doesn't matter" (seed: Seed, index: NeedleIndex) {
   needle = challenge(seed, index, whole_rope()).needle
   var clean_releases = 0
   for release in least_release..kink_twist by 100 {
@@ -56,7 +54,7 @@ test "a strand peels off if a thin spur of steel reaches over a step into its ti
 // Few releases leave a tip just on the edge, so each case tries a run of them.
 test "a tip that passes is clear of the steel, to within a quarter of a step" (
   seed: Seed,
-  index: Index,
+  index: NeedleIndex,
   error: i8,
 ) {
   needle = challenge(seed, index, whole_rope()).needle
@@ -70,7 +68,7 @@ test "a tip that passes is clear of the steel, to within a quarter of a step" (
 
 test "no eye breaks out of the needle's head, which reaches 200 from its middle" (
   seed: Seed,
-  index: Index,
+  index: NeedleIndex,
 ) {
   for hole in challenge(seed, index, whole_rope()).needle.eye.holes {
     expect F64(hole.x).hypot(F64(hole.y)) + F64(hole.radius) <= 190.0
