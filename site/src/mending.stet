@@ -2,7 +2,7 @@
 import ./motif { Motif }
 import ./needle { Threading, Timing }
 import ./rope { Release, Yarn, strand_count }
-import ./smithy { Challenge, Seed, needle_count }
+import ./smithy { Challenge, NeedleIndex, Seed, needle_count }
 
 pub const perfect_score = needle_count * strand_count
 
@@ -10,8 +10,10 @@ pub const perfect_score = needle_count * strand_count
 // there was no release to time.
 pub data Seam { motif: Motif, yarns: List<Yarn>, timing: Timing? = none, is_kinked: Bool = false }
 
+// A game sets out at the first needle, and a try in practice at any of them.
 pub type Mending {
   pub readonly seed: Seed,
+  pub readonly first_needle: NeedleIndex,
   pub readonly seams: List<Seam> = [],
   pub readonly survivors: List<Yarn>,
   pub readonly peeled_count: Int = 0,
@@ -20,30 +22,33 @@ pub type Mending {
   // No strand is ever gained or lost track of.
   claim @survivors.size + @peeled_count == strand_count and @peeled_count >= 0
   // The work goes on for as long as there are both needles and strands.
-  claim @seams.size <= needle_count
-  claim (@next is none) == (@seams.size == needle_count or @survivors.is_empty())
+  claim @first_needle + @seams.size <= needle_count
+  claim (@next is none) == (@first_needle + @seams.size == needle_count or @survivors.is_empty())
   // The next eye is shaped for just the strands that are left.
   claim if @next is some(next) { next.needle.bundle.map(strand => strand.yarn) == @survivors }
   // It depends on nothing but those strands, the rope's number and how many needles came before.
-  claim identical(@next, next_challenge(@seed, @seams.size, @survivors))
+  claim identical(@next, next_challenge(@seed, @first_needle + @seams.size, @survivors))
   // No seam is thicker than the whole rope.
   claim every seam in @seams { seam.yarns.size <= 12 }
   // The rope stays the same, and a strand that has peeled off never comes back.
   claim every pub method {
-    @seed == old @seed and every yarn in @survivors { (old @survivors).has(yarn) }
+    @seed == old @seed
+      and @first_needle == old @first_needle
+      and every yarn in @survivors { (old @survivors).has(yarn) }
   }
 
-pub fn Mending.new(seed: Seed) -> Mending {
+pub fn Mending.new(seed: Seed, first_needle: NeedleIndex = 0) -> Mending {
+  claim result.first_needle == first_needle
   claim result.seed == seed and result.seams.is_empty() and result.survivors.size == strand_count
   claim result.survivors == range_list(0, 12) and result.score() == 0
 
   survivors: List<Yarn> = List.filled_by(strand_count, yarn => yarn)
-  Mending { seed, survivors, next: next_challenge(seed, 0, survivors) }
+  Mending { seed, first_needle, survivors, next: next_challenge(seed, first_needle, survivors) }
 }
 
-fn next_challenge(seed: Seed, seam_count: Size, survivors: [Yarn]) -> Challenge? {
-  if seam_count >= needle_count or survivors.is_empty() { return none }
-  smithy.challenge(seed, seam_count, survivors)
+fn next_challenge(seed: Seed, index: Size, survivors: [Yarn]) -> Challenge? {
+  if index >= needle_count or survivors.is_empty() { return none }
+  smithy.challenge(seed, index, survivors)
 }
 
 // Sews a seam with the strands that pass, which go on to the next needle.
@@ -65,7 +70,7 @@ pub fn Mending.thrust(edit self, release: Release) -> Threading {
   @survivors = threading.passed.map(strand => strand.yarn)
   @peeled_count += threading.peeled.size
   @seams.push(Seam { motif: next.motif, yarns: @survivors, timing: next.needle.timing(threading) })
-  @next = next_challenge(@seed, @seams.size, @survivors)
+  @next = next_challenge(@seed, @first_needle + @seams.size, @survivors)
   threading
 }
 
@@ -79,7 +84,7 @@ pub fn Mending.kink(edit self) {
 
   next = @next else panic("the patch is finished")
   @seams.push(Seam { motif: next.motif, yarns: [], is_kinked: true })
-  @next = next_challenge(@seed, @seams.size, @survivors)
+  @next = next_challenge(@seed, @first_needle + @seams.size, @survivors)
 }
 
 // A point for each strand in each seam.

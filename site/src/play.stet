@@ -2,7 +2,7 @@
 import ./mending { Mending, Seam }
 import ./needle { Threading, leeway }
 import ./rope { Release, Twist, kink_twist, least_release }
-import ./smithy { Challenge, Seed }
+import ./smithy { Challenge, NeedleIndex, Seed }
 
 pub const flight_ms = 380
 pub const verdict_ms = 2600
@@ -106,11 +106,18 @@ spec fn gains_a_seam(before: Mending, after: Mending, challenge: Challenge, poin
     and after.score() == before.score() + points
 }
 
-pub fn Play.new(seed: Seed) -> Play {
-  claim identical(result.mending, Mending(seed)) and result.phase == :slack(0)
+pub fn Play.new(seed: Seed, first_needle: NeedleIndex = 0) -> Play {
+  claim identical(result.mending, Mending(seed, first_needle: first_needle))
+    and result.phase == :slack(0)
   claim not result.is_held
 
-  Play { mending: Mending(seed) }
+  Play { mending: Mending(seed, first_needle: first_needle) }
+}
+
+// A whole, slack rope at the needle that this began with. That needle stays where it's held, and
+// isn't brought up anew.
+pub fn Play.afresh(self) -> Play {
+  Play { ..Play(@mending.seed, first_needle: @mending.first_needle), needle_ms: @needle_ms }
 }
 
 // A press during a verdict is remembered, and starts the twist as soon as the next needle is up.
@@ -253,9 +260,13 @@ pub fn Play.challenge(self) -> read Challenge? {
   }
 }
 
+pub fn Play.shows_verdict(self) -> Bool { @phase is :landed(_, _) | :kinked(_) }
+
 // It counts from 1.
 pub fn Play.needle_number(self) -> Int {
-  @mending.seams.size + if @phase is :slack(_) | :twisting(_) | :flying(_) { 1 } else { 0 }
+  @mending.first_needle
+    + @mending.seams.size
+    + if @phase is :slack(_) | :twisting(_) | :flying(_) { 1 } else { 0 }
 }
 
 // The twist that the rope has just now. In flight it runs down to what it will have on arrival.

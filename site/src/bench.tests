@@ -1,0 +1,146 @@
+import ./helpers { needle_at }
+import ./needle { Timing }
+import ./play { flight_ms, verdict_ms }
+import ./rope { Release }
+
+// On rope 7, this is the coral, whose sweet spot is 4472.
+fn coral() -> Bench { Bench(7, 5) }
+
+fn pass(edit bench: Bench, ms: Size) {
+  for _ in 0..ms / 10 { bench.advance(10) }
+}
+
+fn hold(edit bench: Bench, ms: Size) {
+  bench.press()
+  pass(edit bench, ms)
+  bench.release()
+}
+
+fn passed_count(bench: Bench) -> Int? {
+  if bench.turn.phase is :landed(_, threading) { threading.passed.size } else { none }
+}
+
+// Gives how many strands passed, which is none after a kink or a tap.
+fn try_hold(edit bench: Bench, ms: Size) -> Int? {
+  hold(edit bench, ms)
+  pass(edit bench, flight_ms)
+  passed_count(bench)
+}
+
+test "each landing or kink is a try, and the last five landings are marked" {
+  var bench = coral()
+  for (ms, passed, run) in [
+    (4450, some(12), 1),
+    (4500, 12, 2),
+    (4550, 8, 0),
+    (5100, none, 0),
+    (3000, 3, 0),
+    (4450, 12, 1),
+    (4600, 5, 0),
+  ] {
+    expect try_hold(edit bench, ms) == passed and bench.tries().run == run
+    pass(edit bench, verdict_ms)
+    expect bench.turn.phase == :slack(0) and bench.challenge == coral().challenge
+  }
+
+  tries = copy bench.tries()
+  expect tries.count == 7 and tries.clean == 3
+  expect tries.marks.map(mark => (4472 + mark.late_ms, mark.is_clean))
+    == [(4500, true), (4550, false), (3000, false), (4450, true), (4600, false)]
+
+  expect try_hold(edit bench, 200) == none
+  bench.press()
+  pass(edit bench, 4450)
+  bench.interrupt()
+  pass(edit bench, 1000)
+  expect bench.tries() == tries
+}
+
+test "a kink ends a run of clean tries, and holding on doesn't kink again" {
+  var bench = coral()
+  expect try_hold(edit bench, 4450) == 12
+  bench.press()
+  pass(edit bench, 20_000)
+  expect bench.tries()
+    == Tries { count: 2, clean: 1, run: 0, marks: [Timing { late_ms: -22, is_clean: true }] }
+}
+
+test "a press that's held from the flight waits out the verdict, and a fresh one ends it" {
+  var bench = coral()
+  hold(edit bench, 4450)
+  bench.press()
+  pass(edit bench, flight_ms + verdict_ms - 10)
+  expect passed_count(bench) == 12
+  pass(edit bench, 10)
+  expect bench.turn.phase == :twisting(0)
+
+  pass(edit bench, 5200)
+  expect bench.turn.phase is :kinked(_)
+  bench.press()
+  expect bench.turn.phase == :twisting(0) and bench.tries().count == 2
+}
+
+test "a switch breaks a hold, does nothing in flight, and keeps each needle's counts" {
+  var bench = coral()
+  expect try_hold(edit bench, 4550) == 8
+  bench.press()
+  pass(edit bench, 1000)
+  bench.switch_to(4)
+  bench.release()
+  expect bench.turn.phase == :slack(0) and bench.tries() == Tries {}
+  expect bench.band == Band { first: 3938, last: 4042 }
+
+  hold(edit bench, 4100)
+  bench.switch_to(5)
+  pass(edit bench, flight_ms)
+  expect bench.index() == 4 and passed_count(bench) == 8
+  bench.switch_to(5)
+  expect bench.tries() == Tries { count: 1, marks: [Timing { late_ms: 78, is_clean: false }] }
+}
+
+// Each hold is near its needle's sweet spot, unless it's a tap or a kink, or is broken.
+type Attempt = tap | kink | broken | off_by(i8)
+type Side = first | last
+
+test "the counts and marks agree with a plain account of the holds" (
+  seed: Seed,
+  steps: [(Side, Attempt, Bool)],
+) {
+  var bench = Bench(seed, 0)
+  var history = List<(Side, Timing?)>()
+  for (side, attempt, waits) in steps {
+    index: NeedleIndex = if side == :first { 0 } else { 5 }
+    needle = needle_at(index, seed: seed)
+    if index != bench.index() { bench.switch_to(index) }
+    bench.press()
+    match attempt {
+      :tap => pass(edit bench, 290)
+      :kink => {
+        pass(edit bench, 5000)
+        history.push((side, none))
+      }
+      :broken => {
+        pass(edit bench, needle.sweet_spot)
+        bench.interrupt()
+      }
+      :off_by(error) => {
+        release: Release = (needle.sweet_spot + error) / 10 * 10
+        pass(edit bench, release)
+        is_clean = needle.thread(release).passed.size == 12
+        history.push((side, Timing { late_ms: release - needle.sweet_spot, is_clean }))
+      }
+    }
+
+    bench.release()
+    pass(edit bench, if waits { 3000 } else { 400 })
+
+    newest_first = history.filter(entry => entry.0 == side).map(entry => entry.1).reversed()
+    landings = newest_first.filter_map(timing => timing)
+    expect bench.tries() == Tries {
+      count: newest_first.size,
+      clean: landings.count(timing => timing.is_clean),
+      run: newest_first.find_where(timing => timing?.is_clean != true) else newest_first.size,
+      marks: landings[..min(5, landings.size)].reversed(),
+    }
+  }
+}
