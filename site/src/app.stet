@@ -7,6 +7,8 @@ import widgets/tooltips
 import ./controls
 import ./paint/scene
 import ./paint/stage
+import ./practice
+import ./records
 import ./session
 import ./sound { Speaker }
 import ./summary
@@ -17,6 +19,9 @@ import ./words
 
 // With this base, the built page works in any folder of a site.
 const config = site.Config { base: "./" }
+
+// The best score hears only what Visit.advance gives, which in practice is nothing.
+claim never uses records.note_score except [session.advance]
 
 with Speaker = WebAudio {}
 
@@ -33,14 +38,9 @@ fn animate(canvas: HTMLCanvasElement) {
     sharpness = min(window.device_pixel_ratio, 2.0)
     fit(canvas, (size.x * sharpness).to_int_clamped(1), (size.y * sharpness).to_int_clamped(1))
     is_still = Window.matches_media("(prefers-reduced-motion: reduce)")
-    framing = stage.framing(size, page.rect(".controls, .summary"), session.game.phase is :finished)
-    scene.draw(
-      pen,
-      session.game,
-      framing,
-      sharpness,
-      if is_still { 0.0 } else { F64(now) / 1000.0 },
-    )
+    shown = session.visit.shown()
+    framing = stage.framing(size, page.rect(".controls, .summary"), shown.phase is :finished)
+    scene.draw(pen, shown, framing, sharpness, if is_still { 0.0 } else { F64(now) / 1000.0 })
   }
 }
 
@@ -53,7 +53,7 @@ fn fit(canvas: HTMLCanvasElement, width: Int, height: Int) {
 }
 
 view Page() {
-  live caption = session.game.challenge().map(challenge => words.caption(session.game, challenge))
+  live caption = words.caption(session.visit)
 
   <main
     class="dark"
@@ -74,10 +74,16 @@ view Page() {
         on.mount={await animate(element)}
       ></canvas>
       if @caption is some(caption) {
-        <controls.Controls caption={caption}><controls.Tally/></controls.Controls>
+        <controls.Controls caption={caption}>
+          if session.visit.bench is some(bench) {
+            <practice.Practice bench={bench}/>
+          } else {
+            <controls.Tally/>
+          }
+        </controls.Controls>
       }
     </controls.HoldArea>
-    if @caption is none { <summary.Summary mending={session.game.mending}/> }
+    if @caption is none { <summary.Summary mending={session.visit.game.mending}/> }
     <toolbar.Toolbar/>
     <tooltips.Tooltips/>
     <toasts.ToastList/>

@@ -104,3 +104,8 @@ li.empty-seam { background: var(--madder) }
   button { min-height: 1.9rem; padding-block: 0 }
   li { width: 1.4rem; height: 1.4rem; font-size: 0.7rem }
 }
+
+/* With the bench in it the plaque is tall, so it stands to the left of the eye. */
+@media (orientation: landscape) and (not ((min-width: 900px) and (min-height: 620px))) {
+  .controls:has(:global(.bench)) { inset: auto auto 0.4rem 0.4rem; width: min(24rem, 50% + min(8vw, 13vh) - 0.6rem) }
+}

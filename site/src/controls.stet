@@ -45,7 +45,7 @@ pub view HoldArea(children: view(), ...div) {
 
 // The children are in the plaque, unless their styles find them room under the title.
 pub view Controls(caption: words.Caption, children: view()) {
-  live strain = session.game.twist() * 100 / kink_twist
+  live strain = session.visit.shown().twist() * 100 / kink_twist
 
   <div class="controls">
     children()
@@ -61,7 +61,7 @@ pub view Controls(caption: words.Caption, children: view()) {
     <button
       id="twist"
       class="primary"
-      class.held={session.game.is_held}
+      class.held={session.visit.shown().is_held}
       on.keydown.enter={press_key(event)}
     >
       "Hold to twist"
@@ -75,7 +75,7 @@ pub view Tally() {
   <div class="tally">
     <ol aria-label="Seams">
       for index in 0..needle_count {
-        if session.game.mending.seams.get(index) is some(seam) {
+        if session.visit.game.mending.seams.get(index) is some(seam) {
           <li
             class="sewn"
             class.empty-seam={seam.yarns.is_empty()}
@@ -84,10 +84,13 @@ pub view Tally() {
             if seam.is_kinked { "×" } else { "{seam.yarns.size}" }
           </li>
         } else {
-          <li aria-current={index + 1 == session.game.needle_number()} aria-label="not sewn"></li>
+          <li
+            aria-current={index + 1 == session.visit.game.needle_number()}
+            aria-label="not sewn"
+          ></li>
         }
       }
     </ol>
-    <p>"{words.strands(session.game.mending.survivors.size)} left"</p>
+    <p>"{words.strands(session.visit.game.mending.survivors.size)} left"</p>
   </div>
 }

@@ -8,9 +8,13 @@ import ./vector { Vector, at }
 
 // A small window with a frame every 50 ms makes a whole game quick to play.
 pub fn open_game(is_full_size: Bool = false, seed: Seed = 7) -> BrowserTab {
+  open_link("/?rope={seed}", is_full_size: is_full_size)
+}
+
+pub fn open_link(address: Str, is_full_size: Bool = false) -> BrowserTab {
   tab = open_blank_tab()
   if not is_full_size { shrink(tab) }
-  tab.visit("/?rope={seed}")
+  tab.visit(address)
   tab.set_frame_rate(20)
   wait(500ms)
   tab

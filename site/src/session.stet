@@ -1,14 +1,14 @@
-// The game that's being played, and who has hold of the button.
+// The game or the practice that's being played, and who has hold of the button.
 import router
 import ./cues
-import ./play { Play }
 import ./records
-import ./smithy { Seed }
+import ./smithy { NeedleIndex, Seed }
 import ./sound
+import ./visit { Visit }
 
 pub type Holder = key(Text) | finger(Int) | mouse
 
-pub var game = Play(seed_in_address() else any_seed())
+pub var visit = Visit(seed_in_address() else any_seed(), practice: needle_in_address())
 
 // Only the key or the finger that took hold can let go, so a stray second one does nothing.
 pub var holder: Holder? = none
@@ -16,26 +16,63 @@ pub var holder: Holder? = none
 fn seed_in_address() -> Seed? { Seed.of(try (try router.query("rope")).to_int()) }
 fn any_seed() -> Seed { 1 + Random.below(99_999) }
 
+fn needle_in_address() -> NeedleIndex? {
+  number = try (try router.query("practice")).to_int()
+  NeedleIndex.of(try number.checked_sub(1))
+}
+
+fn show_address() {
+  seed = @visit.game.mending.seed
+  if @visit.bench is some(bench) {
+    router.replace("?rope={seed}&practice={bench.index() + 1}")
+  } else {
+    router.replace("?rope={seed}")
+  }
+}
+
+// A link to practice may have needed a rope dealt.
+task show_linked_practice {
+  if @visit.bench is not none { show_address() }
+}
+
 pub fn start(seed: Seed) {
-  @game = Play(seed)
+  @visit = Visit(seed)
   @holder = none
-  router.replace("?rope={seed}")
+  show_address()
   Window.focus("twist")
 }
 
 pub fn start_new_rope() { start(any_seed()) }
 
+pub fn practice(index: NeedleIndex) {
+  drop_holder()
+  @visit.practice(index)
+  show_address()
+}
+
+pub fn leave_practice() {
+  drop_holder()
+  @visit.leave_practice()
+  show_address()
+  if @visit.bench is none and @visit.game.phase is not :finished { Window.focus("twist") }
+}
+
+// The bench's buttons break a hold, except during a flight, when they do nothing.
+fn drop_holder() {
+  if not @visit.has_try_in_flight() { @holder = none }
+}
+
 pub fn press(take by: Holder) {
   if @holder is some(other) and other != by { return }
   @holder = by
-  @game.press()
+  @visit.press()
   sound.wake()
 }
 
 pub fn release(by: Holder) {
   if @holder != by { return }
   @holder = none
-  @game.release()
+  @visit.release()
   sound.wake()
 }
 
@@ -45,13 +82,11 @@ pub fn cancel(by: Holder) {
 
 pub fn interrupt() {
   @holder = none
-  @game.interrupt()
+  @visit.interrupt()
 }
 
 pub fn advance(ms: Size) {
-  had_needle = @game.mending.next is not none
-  @game.advance(ms)
-  if had_needle and @game.mending.next is none { records.note_score(@game.mending.score()) }
+  if @visit.advance(ms) is some(score) { records.note_score(score) }
 }
 
 // A key or a button that's let go in another window is never reported.
@@ -62,7 +97,7 @@ task let_go_on_leaving {
   }
 }
 
-live cue = cues.cue_of(@game)
+live cue = cues.cue_of(@visit.shown())
 
 task sound_each_cue {
   restart on @cue

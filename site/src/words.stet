@@ -1,12 +1,29 @@
 // What the page says about the game.
+import ./bench { Bench }
 import ./mending { Mending, Seam }
 import ./needle { Threading, Timing }
 import ./play { Play }
 import ./smithy { Challenge, needle_count }
+import ./visit { Visit }
 
 pub data Caption { headline: Text, detail: Text }
 
-pub fn caption(game: Play, challenge: Challenge) -> Caption {
+// There's none once the patch is on show.
+pub fn caption(visit: Visit) -> Caption? {
+  if visit.bench is some(bench) { return bench_caption(bench) }
+  game_caption(visit.game, try visit.game.challenge())
+}
+
+fn bench_caption(bench: Bench) -> Caption {
+  in_a_game = game_caption(bench.turn, bench.challenge)
+  match bench.turn.phase {
+    :landed(_, _) => in_a_game
+    :kinked(_) => Caption { ..in_a_game, detail: "Let go before the strain bar fills." }
+    else => Caption { ..in_a_game, headline: "Practice: the {bench.challenge.motif.name}" }
+  }
+}
+
+fn game_caption(game: Play, challenge: Challenge) -> Caption {
   match game.phase {
     :landed(_, threading) => Caption {
       headline: outcome(threading),

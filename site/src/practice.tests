@@ -1,0 +1,165 @@
+import test_tabs { BrowserTab, css, role, wait }
+import ./helpers {
+  caption, hold_for, open_link, play_holds, strain, thrust_after, wait_for_next_needle,
+}
+
+with test_tabs
+
+// Its sweet spot is 4472.
+const coral = "/?rope=7&practice=6"
+
+// The tries, the clean ones and the run.
+fn counts(tab: BrowserTab) -> Text { tab.texts(css(".counts dd")).join(" ") }
+
+fn switch_to(tab: BrowserTab, number: Int) { tab.click(role(:tab, "Needle {number}")) }
+
+test "each try has a whole rope and the same needle, and is counted" {
+  set_time_limit(5m)
+  tab = open_link(coral)
+  expect tab.texts(css(".counts dt")) == ["Tries", "Clean", "Clean in a row"]
+  for (ms, headline, after) in [
+    (4450, "All 12 strands are through!", "1 1 1"),
+    (4500, "All 12 strands are through!", "2 2 2"),
+    (4550, "8 passed, 4 peeled off", "3 2 0"),
+    (5100, "Kinked!", "4 2 0"),
+    (3000, "3 passed, 9 peeled off", "5 2 0"),
+    (4450, "All 12 strands are through!", "6 3 1"),
+    (4600, "5 passed, 7 peeled off", "7 3 0"),
+  ] {
+    expect caption(tab)[0] == "Practice: the coral"
+    thrust_after(tab, ms)
+    expect caption(tab)[0] == headline and counts(tab) == after
+    expect tab.is_visible(role(:heading, "Practice"))
+    wait_for_next_needle()
+  }
+
+  thrust_after(tab, 200)
+  expect caption(tab)[1] == "Keep holding. A tap won't twist a ship's rope."
+  tab.key_down("space")
+  wait(1s)
+  tab.hide()
+  tab.show()
+  tab.key_up("space")
+  wait(1s)
+  expect counts(tab) == "7 3 0" and tab.address() == coral
+
+  tab.reload()
+  expect counts(tab) == "0 0 0"
+}
+
+test "a press that's held from the flight waits out the verdict, and a fresh one ends it" {
+  set_time_limit(3m)
+  tab = open_link(coral)
+  hold_for(tab, 4550)
+  wait(100ms)
+  tab.key_down("space")
+  wait(250ms)
+  expect caption(tab)[0] == "Practice: the coral"
+  wait(50ms)
+  expect caption(tab)[0] == "8 passed, 4 peeled off"
+  tab.key_repeat("space")
+  wait(2550ms)
+  expect caption(tab)[0] == "8 passed, 4 peeled off"
+  wait(1050ms)
+  expect strain(tab) == "20"
+
+  tab.key_up("space")
+  wait(600ms)
+  tab.key_down("space")
+  expect caption(tab)[0] == "Practice: the coral" and strain(tab) == "0"
+  wait(4450ms)
+  tab.key_up("space")
+  wait(400ms)
+  expect caption(tab)[0] == "All 12 strands are through!" and counts(tab) == "3 1 1"
+}
+
+test "in a game, a fresh press during a verdict still waits for the next needle" {
+  set_time_limit(2m)
+  tab = open_link("/?rope=7")
+  hold_for(tab, 2950)
+  wait(600ms)
+  tab.key_down("space")
+  wait(2350ms)
+  expect caption(tab)[0] == "All 12 strands are through!"
+  wait(1050ms)
+  expect caption(tab)[0] == "Needle 2 of 6: the fish" and strain(tab) == "20"
+}
+
+test "switching or leaving breaks a hold, and does nothing during a flight" {
+  set_time_limit(3m)
+  tab = open_link(coral)
+  thrust_after(tab, 4550)
+  tab.key_down("space")
+  wait(1s)
+  switch_to(tab, 5)
+  tab.key_up("space")
+  wait(500ms)
+  expect caption(tab)[0] == "Practice: the lightning" and counts(tab) == "0 0 0"
+
+  hold_for(tab, 4100)
+  switch_to(tab, 6)
+  tab.click("Sew this rope")
+  wait(400ms)
+  expect caption(tab)[0] == "8 passed, 4 peeled off" and tab.address() == "/?rope=7&practice=5"
+
+  // Nor does it lose track of a key that has taken hold again.
+  hold_for(tab, 400)
+  tab.key_down("space")
+  switch_to(tab, 6)
+  tab.key_up("space")
+  wait(3500ms)
+  expect strain(tab) == "0" and counts(tab) == "2 0 0"
+
+  switch_to(tab, 6)
+  expect counts(tab) == "1 0 0" and tab.address() == coral
+  tab.key_down("space")
+  wait(1s)
+  tab.click("Sew this rope")
+  wait(500ms)
+  tab.key_up("space")
+  wait(500ms)
+  expect caption(tab)[0] == "Needle 1 of 6: the toadstool" and strain(tab) == "0"
+}
+
+test "the arrow keys switch needles, and a press on the bench doesn't twist the rope" {
+  set_time_limit(2m)
+  tab = open_link(coral)
+  tab.hover(role(:tab, "Needle 4"))
+  tab.pointer_down()
+  wait(500ms)
+  expect strain(tab) == "0"
+  tab.pointer_up()
+  tab.press("left")
+  tab.press("left")
+  expect caption(tab)[0] == "Practice: the fish" and tab.is_focused(role(:tab, "Needle 2"))
+  tab.tap(role(:tab, "Needle 1"))
+  expect caption(tab)[0] == "Practice: the toadstool"
+}
+
+test "a link to practice is dealt a rope if it needs one, and is ignored if it names no needle" {
+  set_time_limit(2m)
+  tab = open_link("/")
+  for link in ["/?practice=3", "/?rope=0&practice=3"] {
+    tab.visit(link)
+    rope = tab.address().strip_prefix("/?rope=")?.strip_suffix("&practice=3") else ""
+    expect 1 <= (rope.to_int() else 0) <= 99_999 and caption(tab)[0].starts_with("Practice: ")
+  }
+
+  for practice in ["0", "7", "x", "", "1.5", "-9223372036854775808"] {
+    tab.visit("/?rope=7&practice={practice}")
+    expect caption(tab)[0] == "Needle 1 of 6: the toadstool" and tab.count(css(".bench")) == 0
+  }
+}
+
+test "six clean tries set no best score, and the rope can then be sewn from the start" {
+  set_time_limit(5m)
+  tab = open_link("/?rope=7&practice=1")
+  for _ in 0..6 { thrust_after(tab, 2950) }
+  expect counts(tab) == "6 6 6" and tab.stored(:local, "records") is none
+  tab.click("Sew this rope")
+  expect tab.address() == "/?rope=7" and tab.is_focused("Hold to twist")
+  expect caption(tab)[0] == "Needle 1 of 6: the toadstool" and tab.is_visible("12 strands left")
+  expect tab.count(css("li.sewn")) == 0 and tab.count(css(".bench")) == 0
+  play_holds(tab, [2950, 3400, 5100, 3950, 4100, 4350])
+  expect tab.texts(css(".summary p")) == ["Rope No. 7 scored 33 of 72. That’s your best yet!"]
+}
