@@ -1,6 +1,7 @@
 /* It's the top of the plaque, except in a window with room for it under the title. */
 .bench {
   --bench-button: 1.9rem;
+  --track-height: 1.3rem;
   grid-column: 1 / -1;
   display: grid;
   gap: 0.35rem;
@@ -44,17 +45,43 @@ h3 { margin: 0; color: var(--hemp); font-family: var(--font-heading); font-size:
 dt { color: inherit; font: inherit }
 dd { margin: 0; color: var(--cream); font-size: 1.1em; font-weight: 700; font-variant-numeric: tabular-nums }
 
+/* The track has the whole width, and the words are in a line under it. */
+.gauge { display: grid; grid-template-columns: auto 1fr auto; gap: 0.1rem 0.3rem; margin: 0; font-size: 0.9em }
+.gauge span { grid-row: 2; white-space: nowrap }
+figcaption { grid-area: 2 / 2; margin: 0; color: var(--cream); font-size: inherit; text-align: center }
+
+.track { position: relative; grid-area: 1 / 1 / 2 / -1; height: var(--track-height); margin-inline: 0.4rem; border-radius: 0.2rem; background: #35344f }
+.band { position: absolute; inset-block: 0; border-inline: 1px solid #7dffa8; background: #17694a }
+
+ol { margin: 0; padding: 0; list-style: none }
+
+/* Older marks sit higher, so that two at the same time don't hide each other. */
+li { position: absolute; width: 0.55rem; height: 0.55rem; margin: 0; translate: -50% -50%; opacity: 0.7 }
+li:nth-last-child(5) { top: 15% }
+li:nth-last-child(4) { top: 27% }
+li:nth-last-child(3) { top: 39% }
+li:nth-last-child(2) { top: 51% }
+li:last-child { top: 63%; width: 0.9rem; height: 0.9rem; opacity: 1 }
+
+.dot { border: 1px solid var(--night); border-radius: 50%; background: #fff }
+
+.cross {
+  background: #ff9a8f;
+  clip-path: polygon(18% 0, 50% 32%, 82% 0, 100% 18%, 68% 50%, 100% 82%, 82% 100%, 50% 68%, 18% 100%, 0 82%, 32% 50%, 0 18%);
+}
+
 .tools { display: flex; flex-wrap: wrap; gap: 0.3rem; align-items: center }
 .tools button { flex: auto; min-height: var(--bench-button); padding: 0 0.4rem; font-size: inherit }
 
 @media (max-height: 520px) {
-  .bench { --bench-button: 1.5rem; gap: 0.2rem; padding-bottom: 0.25rem; font-size: 0.72rem }
+  .bench { --bench-button: 1.5rem; --track-height: 1rem; gap: 0.2rem; padding-bottom: 0.25rem; font-size: 0.72rem }
   .record { gap: 0.1rem }
 }
 
 @media (min-width: 900px) and (min-height: 620px) and (orientation: landscape) {
   .bench {
     --bench-button: 2.1rem;
+    --track-height: 2rem;
     position: fixed;
     inset: var(--under-title);
     gap: 0.8rem;
@@ -71,5 +98,7 @@ dd { margin: 0; color: var(--cream); font-size: 1.1em; font-weight: 700; font-va
   .record { gap: 0.7rem }
   .counts div { flex-direction: column-reverse; gap: 0 }
   dd { font-size: 1.4rem }
+  .gauge span:last-of-type { grid-column: 3 }
+  figcaption { grid-area: 3 / 1 / 4 / -1; font-size: 1.1em }
   .tools { gap: 0.5rem }
 }

@@ -1,8 +1,11 @@
 // The practice bench's needles, counts and buttons.
 import widgets/tabs
 import ./bench { Bench }
+import ./gauge { Band }
+import ./needle { Timing }
 import ./session
 import ./smithy { NeedleIndex, needle_count }
+import ./words
 
 const needles: List<NeedleIndex> = List.filled_by(needle_count, index => index)
 
@@ -28,6 +31,11 @@ pub view Practice(bench: Bench) {
         <div><dt>"Clean"</dt><dd>"{bench.tries().clean}"</dd></div>
         <div><dt>"Clean in a row"</dt><dd>"{bench.tries().run}"</dd></div>
       </dl>
+      <Gauge
+        band={bench.band}
+        sweet_spot={bench.challenge.needle.sweet_spot}
+        marks={bench.tries().marks}
+      />
     </tabs.Panel>
     <div class="tools">
       <button on.click={session.leave_practice()}>
@@ -35,4 +43,32 @@ pub view Practice(bench: Bench) {
       </button>
     </div>
   </section>
+}
+
+view Gauge(band: Band, sweet_spot: Int, marks: [Timing]) {
+  <figure class="gauge">
+    <span>"½ s early"</span>
+    <div class="track">
+      <div
+        class="band"
+        style.left="{percent_along(band.first - sweet_spot)}%"
+        style.right="{100.0 - percent_along(band.last - sweet_spot)}%"
+      ></div>
+      <ol aria-label="Last landings, oldest first">
+        for i, mark in marks key i {
+          <li
+            class={if mark.is_clean { "dot" } else { "cross" }}
+            style.left="{percent_along(mark.late_ms)}%"
+            aria-label={words.mark(mark, sweet_spot)}
+          ></li>
+        }
+      </ol>
+    </div>
+    <span>"½ s late"</span>
+    <figcaption>{words.clean_span(band)}</figcaption>
+  </figure>
+}
+
+fn percent_along(late_ms: Int) -> F64 {
+  100.0 * F64(gauge.place_of(late_ms)) / F64(2 * gauge.reach_ms)
 }

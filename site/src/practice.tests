@@ -11,9 +11,19 @@ const coral = "/?rope=7&practice=6"
 // The tries, the clean ones and the run.
 fn counts(tab: BrowserTab) -> Text { tab.texts(css(".counts dd")).join(" ") }
 
+fn marks(tab: BrowserTab) -> List<Text> {
+  List.filled_by(tab.count(css(".gauge li")), i => tab.name_of(css(".gauge li:nth-child({i + 1})")))
+}
+
+// Where something is drawn on the gauge, as a hold time at the coral.
+fn time_at(tab: BrowserTab, x: F64) -> F64 {
+  track = tab.bounding_box(css(".track"))
+  (3972.0 + 1000.0 * (x - track.x) / track.width).round()
+}
+
 fn switch_to(tab: BrowserTab, number: Int) { tab.click(role(:tab, "Needle {number}")) }
 
-test "each try has a whole rope and the same needle, and is counted" {
+test "each try has a whole rope and the same needle, and is counted and marked" {
   set_time_limit(5m)
   tab = open_link(coral)
   expect tab.texts(css(".counts dt")) == ["Tries", "Clean", "Clean in a row"]
@@ -42,9 +52,33 @@ test "each try has a whole rope and the same needle, and is counted" {
   tab.key_up("space")
   wait(1s)
   expect counts(tab) == "7 3 0" and tab.address() == coral
+  expect marks(tab) == [
+    "Held 4.50 seconds: clean",
+    "Held 4.55 seconds: 0.08 seconds late",
+    "Held 3.00 seconds: 1.47 seconds early",
+    "Held 4.45 seconds: clean",
+    "Held 4.60 seconds: 0.13 seconds late",
+  ]
+
+  drawn = tab.bounding_boxes(css(".gauge li"))
+  expect drawn.map(box => time_at(tab, box.x + box.width / 2.0))
+    == [4500.0, 4550.0, 3972.0, 4450.0, 4600.0]
+  expect drawn[..4].all(box => box.width < drawn[4].width)
+  expect tab.bounding_boxes(css(".gauge .dot")) == [drawn[0], drawn[3]]
+  expect tab.bounding_boxes(css(".gauge .cross")) == [drawn[1], drawn[2], drawn[4]]
 
   tab.reload()
-  expect counts(tab) == "0 0 0"
+  expect counts(tab) == "0 0 0" and marks(tab) == []
+}
+
+test "the gauge shows each needle's band, and gives its ends as hold times" {
+  set_time_limit(2m)
+  tab = open_link(coral)
+  band = tab.bounding_box(css(".band"))
+  expect time_at(tab, band.x) == 4414.0 and time_at(tab, band.x + band.width) == 4530.0
+  expect tab.texts(css(".gauge figcaption")) == ["Clean from 4.41 to 4.53 seconds"]
+  switch_to(tab, 5)
+  expect tab.texts(css(".gauge figcaption")) == ["Clean from 3.94 to 4.04 seconds"]
 }
 
 test "a press that's held from the flight waits out the verdict, and a fresh one ends it" {
@@ -112,6 +146,7 @@ test "switching or leaving breaks a hold, and does nothing during a flight" {
 
   switch_to(tab, 6)
   expect counts(tab) == "1 0 0" and tab.address() == coral
+  expect marks(tab) == ["Held 4.55 seconds: 0.08 seconds late"]
   tab.key_down("space")
   wait(1s)
   tab.click("Sew this rope")

@@ -1,5 +1,6 @@
 // What the page says about the game.
 import ./bench { Bench }
+import ./gauge { Band }
 import ./mending { Mending, Seam }
 import ./needle { Threading, Timing }
 import ./play { Play }
@@ -67,6 +68,14 @@ fn remark(timing: Timing) -> Text {
 pub fn how_it_went(timing: Timing) -> Text {
   if timing.is_clean { return "clean" }
   "{seconds(timing.late_ms.abs())} seconds {if timing.late_ms > 0 { "late" } else { "early" }}"
+}
+
+pub fn clean_span(band: Band) -> Text {
+  "Clean from {seconds(band.first)} to {seconds(band.last)} seconds"
+}
+
+pub fn mark(timing: Timing, sweet_spot: Int) -> Text {
+  "Held {seconds(sweet_spot + timing.late_ms)} seconds: {how_it_went(timing)}"
 }
 
 fn seconds(ms: Int) -> Text { (F64(ms) / 1000.0).to_fixed(2) }
