@@ -38,9 +38,15 @@ fn animate(canvas: HTMLCanvasElement) {
     sharpness = min(window.device_pixel_ratio, 2.0)
     fit(canvas, (size.x * sharpness).to_int_clamped(1), (size.y * sharpness).to_int_clamped(1))
     is_still = Window.matches_media("(prefers-reduced-motion: reduce)")
-    shown = session.visit.shown()
-    framing = stage.framing(size, page.rect(".controls, .summary"), shown.phase is :finished)
-    scene.draw(pen, shown, framing, sharpness, if is_still { 0.0 } else { F64(now) / 1000.0 })
+    shows_patch = session.visit.shown().phase is :finished
+    framing = stage.framing(size, page.rect(".controls, .summary"), shows_patch)
+    scene.draw(
+      pen,
+      session.visit,
+      framing,
+      sharpness,
+      if is_still { 0.0 } else { F64(now) / 1000.0 },
+    )
   }
 }
 

@@ -3,6 +3,7 @@
 import ./gauge { Band, band_of, is_band_of }
 import ./mending { Mending }
 import ./play { Play }
+import ./rope { strand_count }
 import ./smithy { Challenge, NeedleIndex, Seed, needle_count }
 import ./tries { Tries }
 
@@ -11,6 +12,7 @@ pub type Bench {
   pub readonly challenge: Challenge,
   pub readonly band: Band,
   pub readonly tries_by_needle: List<Tries>,
+  pub readonly has_full_chalk: Bool = false,
 }
   claim @tries_by_needle.size == needle_count
   // The needle is the one that a whole rope meets there, and no other ever comes up.
@@ -21,6 +23,7 @@ pub type Bench {
   claim every pub method { is_counted_once(old self, self) }
   claim every pub method { @seed() == old @seed() }
   claim every pub method except [switch_to] { @index() == old @index() }
+  claim every pub method except [toggle_chalk] { @has_full_chalk == old @has_full_chalk }
 
 spec fn is_met_by_whole_rope(challenge: Challenge, seed: Seed, index: NeedleIndex) -> Bool {
   challenge.needle.bundle.size == 12
@@ -123,7 +126,22 @@ pub fn Bench.switch_to(edit self, index: NeedleIndex) {
   }
 
   if @is_in_flight() { return }
-  self = Bench { ..Bench(@seed(), index), tries_by_needle: @tries_by_needle }
+  self = Bench {
+    ..Bench(@seed(), index),
+    tries_by_needle: @tries_by_needle,
+    has_full_chalk: @has_full_chalk,
+  }
+}
+
+pub fn Bench.toggle_chalk(edit self) {
+  claim identical(self, Bench { ..old self, has_full_chalk: not old @has_full_chalk })
+
+  @has_full_chalk = not @has_full_chalk
+}
+
+// How many strands have chalk rings.
+pub fn Bench.chalked(self) -> Int {
+  if @has_full_chalk { strand_count } else { @challenge.chalked }
 }
 
 // These are what a game would do, for the claims above to compare with.

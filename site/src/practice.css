@@ -71,6 +71,8 @@ li:last-child { top: 63%; width: 0.9rem; height: 0.9rem; opacity: 1 }
 }
 
 .tools { display: flex; flex-wrap: wrap; gap: 0.3rem; align-items: center }
+.tools label { display: flex; gap: 0.35rem; align-items: center; min-height: var(--bench-button); margin: 0; color: var(--cream); font: inherit; cursor: pointer }
+.tools input { margin: 0 }
 .tools button { flex: auto; min-height: var(--bench-button); padding: 0 0.4rem; font-size: inherit }
 
 @media (max-height: 520px) {

@@ -38,6 +38,17 @@ pub view Practice(bench: Bench) {
       />
     </tabs.Panel>
     <div class="tools">
+      // Space twists the rope wherever the focus is, so Enter works this as it does a button.
+      <label>
+        <input
+          type="checkbox"
+          role="switch"
+          checked={bench.has_full_chalk}
+          on.change={session.toggle_chalk()}
+          on.keydown.enter={session.toggle_chalk()}
+        />
+        "Full chalk"
+      </label>
       <button on.click={session.leave_practice()}>
         if session.visit.game.phase is :finished { "Back to the patch" } else { "Sew this rope" }
       </button>

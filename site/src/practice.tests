@@ -1,7 +1,10 @@
 import test_tabs { BrowserTab, css, role, wait }
 import ./helpers {
-  caption, hold_for, open_link, play_holds, strain, thrust_after, wait_for_next_needle,
+  caption, color_on_needle, desktop, hold_for, is_green, move_to, needle_at, open_link, play_holds,
+  shrink, strain, thrust_after, wait_for_next_needle,
 }
+import ./needle { landing }
+import ./rope { Release }
 
 with test_tabs
 
@@ -79,6 +82,34 @@ test "the gauge shows each needle's band, and gives its ends as hold times" {
   expect tab.texts(css(".gauge figcaption")) == ["Clean from 4.41 to 4.53 seconds"]
   switch_to(tab, 5)
   expect tab.texts(css(".gauge figcaption")) == ["Clean from 3.94 to 4.04 seconds"]
+}
+
+// Holds until the needle's sweet spot, where every ring is green, and counts the rings.
+fn rings_at(tab: BrowserTab, index: Int, release: Release) -> Int {
+  tab.key_down("space")
+  wait(Duration.from_ms(release - 50))
+  move_to(tab, desktop)
+  tips = needle_at(index).bundle.map(strand => landing(strand, release))
+  count = tips.count(tip => is_green(color_on_needle(tab, tip.x, tip.y)))
+  shrink(tab)
+  tab.key_up("space")
+  wait(400ms)
+  count
+}
+
+test "a needle has its usual chalk until the switch rings all twelve, which changes no verdict" {
+  set_time_limit(3m)
+  tab = open_link(coral)
+  expect not tab.is_checked("Full chalk") and rings_at(tab, 5, 4450) == 0
+  tab.click("Full chalk")
+  expect tab.is_checked("Full chalk") and rings_at(tab, 5, 4450) == 12
+  thrust_after(tab, 4550)
+  expect caption(tab)[0] == "8 passed, 4 peeled off" and tab.is_checked("Full chalk")
+
+  switch_to(tab, 4)
+  expect caption(tab)[1].ends_with("every chalk ring has a green tick.")
+  tab.press_in("Full chalk", "enter")
+  expect not tab.is_checked("Full chalk") and rings_at(tab, 3, 3800) == 3
 }
 
 test "a press that's held from the flight waits out the verdict, and a fresh one ends it" {

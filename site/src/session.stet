@@ -50,6 +50,8 @@ pub fn practice(index: NeedleIndex) {
   show_address()
 }
 
+pub fn toggle_chalk() { @visit.toggle_chalk() }
+
 pub fn leave_practice() {
   drop_holder()
   @visit.leave_practice()

@@ -72,6 +72,10 @@ pub fn Visit.practice(edit self, index: NeedleIndex) {
   }
 }
 
+pub fn Visit.toggle_chalk(edit self) {
+  if edit @bench is some(bench) { bench.toggle_chalk() }
+}
+
 // This goes back to the finished patch, or on to a game that has yet to begin.
 pub fn Visit.leave_practice(edit self) {
   claim if old @has_try_in_flight() { identical(self, old self) } else { @bench is none }

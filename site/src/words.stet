@@ -12,11 +12,12 @@ pub data Caption { headline: Text, detail: Text }
 // There's none once the patch is on show.
 pub fn caption(visit: Visit) -> Caption? {
   if visit.bench is some(bench) { return bench_caption(bench) }
-  game_caption(visit.game, try visit.game.challenge())
+  challenge = try visit.game.challenge()
+  game_caption(visit.game, challenge, challenge.chalked)
 }
 
 fn bench_caption(bench: Bench) -> Caption {
-  in_a_game = game_caption(bench.turn, bench.challenge)
+  in_a_game = game_caption(bench.turn, bench.challenge, bench.chalked())
   match bench.turn.phase {
     :landed(_, _) => in_a_game
     :kinked(_) => Caption { ..in_a_game, detail: "Let go before the strain bar fills." }
@@ -24,7 +25,7 @@ fn bench_caption(bench: Bench) -> Caption {
   }
 }
 
-fn game_caption(game: Play, challenge: Challenge) -> Caption {
+fn game_caption(game: Play, challenge: Challenge, chalked: Int) -> Caption {
   match game.phase {
     :landed(_, threading) => Caption {
       headline: outcome(threading),
@@ -39,17 +40,17 @@ fn game_caption(game: Play, challenge: Challenge) -> Caption {
       detail: if game.was_tapped {
         "Keep holding. A tap won't twist a ship's rope."
       } else {
-        advice(challenge)
+        advice(chalked, challenge.needle.bundle.size)
       },
     }
   }
 }
 
-fn advice(challenge: Challenge) -> Text {
-  if challenge.chalked >= challenge.needle.bundle.size {
+fn advice(chalked: Int, strands_left: Int) -> Text {
+  if chalked >= strands_left {
     "Hold to twist the rope. Let go when every chalk ring has a green tick."
-  } else if challenge.chalked > 0 {
-    "The chalk is running out, and marks only {strands(challenge.chalked)}. Watch the spots too."
+  } else if chalked > 0 {
+    "The chalk is running out, and marks only {strands(chalked)}. Watch the spots too."
   } else {
     "No chalk left. Let go about a third of a second after the spots line up."
   }

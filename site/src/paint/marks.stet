@@ -2,7 +2,7 @@
 import browser
 import ../disc { Disc }
 import ../needle { Threading, landing }
-import ../rope { Release, Twist, strand_count, tip_radius }
+import ../rope { Release, Twist, tip_radius }
 import ../smithy { Challenge }
 import ../vector { Vector, at }
 import ./dyes { yarn_color }
@@ -14,10 +14,14 @@ const chalk = "#ffffff"
 const success = "#7dffa8"
 const failure = "#d92f3c"
 
+// How many strands have chalk rings, and whether the spots fade so that those can be watched
+// instead.
+pub data Aids { ring_count: Int, fades_spots: Bool }
+
 pub fn center_of(tip: Disc) -> Vector { at(F64(tip.x), F64(tip.y)) }
 
 // A spot where each tip points just now. While the rope is slack, a sight line joins the two.
-pub fn draw_spots(pen: Pen, challenge: Challenge, twist: Twist, to_tips: Vector) {
+pub fn draw_spots(pen: Pen, challenge: Challenge, aids: Aids, twist: Twist, to_tips: Vector) {
   pen.global_alpha = 0.3 * progress(F64(twist), 900, 0)
   pen.set_line_dash([1, 9])
   for strand in challenge.needle.bundle {
@@ -27,8 +31,7 @@ pub fn draw_spots(pen: Pen, challenge: Challenge, twist: Twist, to_tips: Vector)
 
   pen.set_line_dash(solid_line)
 
-  // The spots fade where there's a full set of chalk rings to watch in their place.
-  fading = if challenge.chalked == strand_count { progress(F64(twist), 300, 900) } else { 0.0 }
+  fading = if aids.fades_spots { progress(F64(twist), 300, 900) } else { 0.0 }
   pen.global_alpha = 1.0 - 0.65 * fading
   for strand in challenge.needle.bundle {
     center = center_of(strand.tip_at(twist))
@@ -41,9 +44,9 @@ pub fn draw_spots(pen: Pen, challenge: Challenge, twist: Twist, to_tips: Vector)
 
 // A ring where a tip would land after this release. If it would pass, the ring turns green, and
 // gains a tick for those who can't tell that from white.
-pub fn draw_chalk(pen: Pen, challenge: Challenge, release: Release) {
+pub fn draw_chalk(pen: Pen, challenge: Challenge, aids: Aids, release: Release) {
   for i, strand in challenge.needle.bundle {
-    if i == challenge.chalked { break }
+    if i == aids.ring_count { break }
     tip = landing(strand, release)
     would_pass = challenge.needle.eye.admits(tip)
     if would_pass { fill_disc(pen, center_of(tip), radius, "#1f8f56") }

@@ -1,9 +1,13 @@
 // Puts the whole picture together, once for each frame.
 import browser
 import ../play { Play }
+import ../rope { strand_count }
+import ../smithy { Challenge }
 import ../vector { polar }
+import ../visit { Visit }
 import ./giant { draw_giant }
 import ./harbor { draw_harbor }
+import ./marks { Aids }
 import ./moods { mood_of }
 import ./patch { draw_patch }
 import ./pen { Pen, placed }
@@ -11,20 +15,26 @@ import ./stage { Framing, Stage }
 import ./work { draw_work }
 
 // The canvas has `sharpness` pixels of its own to each CSS pixel. `seconds` moves only the scenery.
-pub fn draw(pen: Pen, game: Play, framing: Framing, sharpness: F64, seconds: F64) {
+pub fn draw(pen: Pen, visit: Visit, framing: Framing, sharpness: F64, seconds: F64) {
+  game = visit.shown()
   (stage, scale, corner) = (framing.stage, framing.scale * sharpness, framing.corner * sharpness)
   pen.set_transform(scale, 0, 0, scale, corner.x, corner.y)
   pen.line_cap = :round
   pen.line_join = :round
   draw_backdrop(pen, stage, game, seconds)
   if game.challenge() is some(challenge) {
-    draw_work(pen, stage, game, challenge, () => {
+    draw_work(pen, stage, game, challenge, aids_of(visit, challenge), () => {
       pen.set_transform(scale, 0, 0, scale, corner.x, corner.y)
       draw_backdrop(pen, stage, game, seconds)
     })
   } else {
     draw_patch(pen, stage, game.mending, F64(game.phase_ms))
   }
+}
+
+fn aids_of(visit: Visit, challenge: Challenge) -> Aids {
+  ring_count = visit.bench?.chalked() else challenge.chalked
+  Aids { ring_count, fades_spots: ring_count == strand_count }
 }
 
 fn draw_backdrop(pen: Pen, stage: Stage, game: Play, seconds: F64) {

@@ -8,7 +8,7 @@ import ../smithy { Challenge }
 import ../vector { Vector, at, polar }
 import ./dyes { yarn_color }
 import ./hands
-import ./marks { center_of }
+import ./marks { Aids, center_of }
 import ./pen { Pen, eased, fill_disc, ink, placed, progress, stroke_through }
 import ./stage { Stage }
 import ./steel
@@ -21,12 +21,19 @@ const pause_ms = 450.0
 const dip_ms = 380.0
 
 // `draw_backdrop` draws what's behind the work again, to be seen through the eye.
-pub fn draw_work(pen: Pen, stage: Stage, game: Play, challenge: Challenge, draw_backdrop: fn()) {
+pub fn draw_work(
+  pen: Pen,
+  stage: Stage,
+  game: Play,
+  challenge: Challenge,
+  aids: Aids,
+  draw_backdrop: fn(),
+) {
   pose = pose_of(stage, game)
   placed(pen, at(0, dip(game) * stage.size.y), 0, () => {
     placed(pen, stage.eye, 0, () => draw_needle_in_hand(pen, stage, game, challenge, draw_backdrop))
     draw_rope_in_hand(pen, pose, rope_pieces(game, challenge, pose))
-    placed(pen, stage.eye, 0, () => draw_marks(pen, game, challenge, pose.tips - stage.eye))
+    placed(pen, stage.eye, 0, () => draw_marks(pen, game, challenge, aids, pose.tips - stage.eye))
   })
 }
 
@@ -62,15 +69,16 @@ fn draw_needle_in_hand(
 }
 
 // `to_tips` is the step from the needle's eye to the middle of the rope's tips.
-fn draw_marks(pen: Pen, game: Play, challenge: Challenge, to_tips: Vector) {
+fn draw_marks(pen: Pen, game: Play, challenge: Challenge, aids: Aids, to_tips: Vector) {
   match game.phase {
-    :slack(_) | :twisting(_) | :flying(_) => marks.draw_spots(pen, challenge, game.twist(), to_tips)
+    :slack(_) | :twisting(_) | :flying(_) =>
+      marks.draw_spots(pen, challenge, aids, game.twist(), to_tips)
     :landed(_, threading) => marks.draw_misses(pen, threading)
     :kinked(_) | :finished => return
   }
 
   if game.phase is :twisting(twist) and Release.of(twist) is some(release) {
-    marks.draw_chalk(pen, challenge, release)
+    marks.draw_chalk(pen, challenge, aids, release)
   }
 }
 
