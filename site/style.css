@@ -49,4 +49,8 @@ h1 {
   .toasts { --toasts-inset: 0.5rem auto auto 0.5rem; width: min(22rem, 100% - 7rem) }
 }
 
+@media (orientation: landscape) {
+  .toasts { max-width: calc(50% - 1.5rem) }
+}
+
 dialog { border-color: rgb(248 236 210 / 0.16); background: #16172e; color: var(--cream) }

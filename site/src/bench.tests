@@ -98,6 +98,51 @@ test "a switch breaks a hold, does nothing in flight, and keeps each needle's co
   expect bench.tries() == Tries { count: 1, marks: [Timing { late_ms: 78, is_clean: false }] }
 }
 
+test "the giant holds still at the sweet spot for a second, and his thrust isn't a try" {
+  var bench = coral()
+  bench.show_me()
+  pass(edit bench, 4470)
+  expect bench.turn.phase == :twisting(4470)
+  bench.release()
+  for _ in 0..100 {
+    pass(edit bench, 10)
+    expect bench.turn.phase == :twisting(4472)
+  }
+
+  pass(edit bench, 10)
+  expect bench.turn.phase == :flying(4472)
+  pass(edit bench, flight_ms)
+  expect passed_count(bench) == 12
+  pass(edit bench, verdict_ms)
+  expect bench.turn.phase == :slack(0) and bench.tries() == Tries {}
+  expect try_hold(edit bench, 4400) == 7 and bench.tries().count == 1
+}
+
+test "until the giant lets go, a press takes over and an interruption ends his turn" {
+  var bench = coral()
+  bench.show_me()
+  pass(edit bench, each(2000, 5400))
+  var broken = copy bench
+  broken.interrupt()
+  pass(edit broken, 5000)
+  expect broken.turn.phase == :slack(0) and broken.tries() == Tries {}
+  expect try_hold(edit bench, 4400) == 7 and bench.tries().count == 1
+}
+
+test "once the giant has let go, his rope lands whatever is done, and still isn't a try" {
+  var bench = coral()
+  bench.show_me()
+  pass(edit bench, 5500)
+  bench.interrupt()
+  bench.show_me()
+  bench.switch_to(0)
+  bench.press()
+  pass(edit bench, flight_ms)
+  expect passed_count(bench) == 12 and bench.tries() == Tries {}
+  pass(edit bench, verdict_ms + 5000)
+  expect bench.tries() == Tries { count: 1 }
+}
+
 // Each hold is near its needle's sweet spot, unless it's a tap or a kink, or is broken.
 type Attempt = tap | kink | broken | off_by(i8)
 type Side = first | last

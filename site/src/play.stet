@@ -8,7 +8,7 @@ pub const flight_ms = 380
 pub const verdict_ms = 2600
 
 // A slow frame counts as no longer than this, so that it can't jump over a sweet spot.
-const longest_frame_ms = 50
+pub const longest_frame_ms = 50
 
 // A rope that's dropped unwinds this many times as fast as it was twisted.
 const slackening_rate = 6

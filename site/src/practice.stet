@@ -20,7 +20,7 @@ pub view Practice(bench: Bench) {
         aria-label="Needle"
         items={needles}
         selected={bench.index()}
-        on.select={session.practice(value)}
+        on.select={session.switch_needle(value)}
       >
         view label(index) { <span class="sr-only">"Needle "</span>"{index + 1}" }
       </tabs.Tabs>
@@ -49,6 +49,7 @@ pub view Practice(bench: Bench) {
         />
         "Full chalk"
       </label>
+      <button on.click={session.show_me()}>"Show me"</button>
       <button on.click={session.leave_practice()}>
         if session.visit.game.phase is :finished { "Back to the patch" } else { "Sew this rope" }
       </button>

@@ -1,4 +1,4 @@
-import test_tabs { BrowserTab, css, role, wait }
+import test_tabs { BrowserTab, TestColor, css, role, wait }
 import ./helpers {
   caption, color_on_needle, desktop, hold_for, is_green, move_to, needle_at, open_link, play_holds,
   shrink, strain, thrust_after, wait_for_next_needle,
@@ -110,6 +110,51 @@ test "a needle has its usual chalk until the switch rings all twelve, which chan
   expect caption(tab)[1].ends_with("every chalk ring has a green tick.")
   tab.press_in("Full chalk", "enter")
   expect not tab.is_checked("Full chalk") and rings_at(tab, 3, 3800) == 3
+}
+
+test "Show me stops at the sweet spot and isn't a try, and a press takes over from it" {
+  set_time_limit(3m)
+  tab = open_link(coral)
+  tab.click("Show me")
+  wait(4450ms)
+  expect caption(tab)[0] == "Watch the giant"
+  for ms in [50ms, 950ms] {
+    wait(ms)
+    expect caption(tab)[0] == "Let go at 4.47 seconds" and strain(tab) == "89"
+  }
+
+  wait(450ms)
+  expect caption(tab)
+    == ["All 12 strands are through!", "That was the giant’s thrust, so it isn’t a try."]
+  expect counts(tab) == "0 0 0" and marks(tab) == []
+
+  tab.click("Show me")
+  wait(2s)
+  thrust_after(tab, 4400)
+  expect caption(tab)[0] == "7 passed, 5 peeled off" and counts(tab) == "1 0 0"
+}
+
+test "Show me breaks a hold, shows the spots over the chalk, and is ended by the instructions" {
+  set_time_limit(3m)
+  tab = open_link("/?rope=7&practice=1")
+  tab.key_down("space")
+  wait(1s)
+  tab.click("Show me")
+  wait(1s)
+  tab.key_up("space")
+  wait(2s)
+  move_to(tab, desktop)
+  bundle = needle_at(0).bundle
+  (red, teal) = (bundle[7].tip_at(2939), bundle[4].tip_at(2939))
+  expect color_on_needle(tab, red.x, red.y) == TestColor { r: 225, g: 91, b: 71, a: 255 }
+  expect color_on_needle(tab, teal.x, teal.y) == TestColor { r: 74, g: 181, b: 177, a: 255 }
+
+  shrink(tab)
+  tab.click("How to play")
+  wait(1s)
+  tab.click("Back to the mending")
+  expect caption(tab)[0] == "Practice: the toadstool" and strain(tab) == "0"
+  expect counts(tab) == "0 0 0"
 }
 
 test "a press that's held from the flight waits out the verdict, and a fresh one ends it" {
@@ -228,4 +273,46 @@ test "six clean tries set no best score, and the rope can then be sewn from the 
   expect tab.count(css("li.sewn")) == 0 and tab.count(css(".bench")) == 0
   play_holds(tab, [2950, 3400, 5100, 3950, 4100, 4350])
   expect tab.texts(css(".summary p")) == ["Rope No. 7 scored 33 of 72. That’s your best yet!"]
+}
+
+test "a row of the summary opens its needle, and the patch is the same on coming back" {
+  set_time_limit(5m)
+  tab = open_link("/?rope=7")
+  play_holds(tab, [2950, 3400, 5100, 3950, 4100, 4350])
+  summary = tab.texts(css(".summary p, .summary li"))
+  expect summary[0] == "Rope No. 7 scored 33 of 72. That’s your best yet!"
+
+  tab.click(css(".summary li:nth-child(6) button"))
+  expect tab.address() == coral and tab.is_focused("Hold to twist")
+  expect caption(tab)[0] == "Practice: the coral" and caption(tab)[1].starts_with("No chalk")
+  thrust_after(tab, 4350)
+  expect caption(tab) == ["5 passed, 7 peeled off", "You let go 0.12 seconds early."]
+  thrust_after(tab, 4450)
+  expect caption(tab)[0] == "All 12 strands are through!" and counts(tab) == "2 1 1"
+
+  tab.click("Back to the patch")
+  expect tab.texts(css(".summary p, .summary li")) == summary and tab.address() == "/?rope=7"
+  expect tab.stored(:local, "records") == `{"best":33}`
+  tab.press_in(css(".summary li:nth-child(6) button"), "enter")
+  expect counts(tab) == "0 0 0" and marks(tab) == []
+}
+
+test "an unsewn row opens its needle too, with a whole rope" {
+  set_time_limit(2m)
+  tab = open_link("/?rope=6")
+  play_holds(tab, [400])
+  expect tab.texts(css(".summary li"))[0].ends_with(" 0 strands 2.87 seconds early")
+
+  // Tab goes from the summary to its rows in order, and Space presses one without twisting.
+  for _ in 0..4 { tab.press("tab") }
+  tab.press("space")
+  expect caption(tab) == [
+    "Practice: the serpent",
+    "The chalk is running out, and marks only 3 strands. Watch the spots too.",
+  ]
+
+  thrust_after(tab, 3850)
+  expect caption(tab)[0] == "All 12 strands are through!"
+  tab.click("Back to the patch")
+  expect tab.texts(css(".summary p")) == ["Rope No. 6 scored 0 of 72."]
 }

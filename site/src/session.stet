@@ -44,10 +44,21 @@ pub fn start(seed: Seed) {
 
 pub fn start_new_rope() { start(any_seed()) }
 
-pub fn practice(index: NeedleIndex) {
+pub fn open_practice(index: NeedleIndex) {
+  switch_needle(index)
+  Window.focus("twist")
+}
+
+pub fn switch_needle(index: NeedleIndex) {
   drop_holder()
   @visit.practice(index)
   show_address()
+}
+
+pub fn show_me() {
+  drop_holder()
+  @visit.show_me()
+  sound.wake()
 }
 
 pub fn toggle_chalk() { @visit.toggle_chalk() }

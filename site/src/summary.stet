@@ -1,10 +1,11 @@
 // What's said beside the finished patch, and the ways to go on.
 import browser
+import icons { Icon }
 import widgets/toasts
-import ./mending { Mending, perfect_score }
+import ./mending { Mending, Seam, perfect_score }
 import ./records
 import ./session
-import ./smithy { Seed, needle_count }
+import ./smithy { NeedleIndex, Seed, needle_count }
 import ./words
 
 // The link leads to the same rope and the same needles.
@@ -33,17 +34,9 @@ pub view Summary(mending: Mending) {
         <span>"Your best is {records.best}."</span>
       }
     </p>
+    <h3 id="practice-hint">"Choose a seam to practice its needle"</h3>
     <ol aria-label="Seams, clockwise from the top">
-      for index in 0..needle_count {
-        if mending.seams.get(index) is some(seam) {
-          <li>
-            <span class="motif">{seam.motif.name}</span>" "<b>{words.thickness(seam)}</b>
-            if seam.timing is some(timing) { " "<small>{words.how_it_went(timing)}</small> }
-          </li>
-        } else {
-          <li class="unsewn">"No rope left"</li>
-        }
-      }
+      for index in 0..needle_count { <SeamRow index={index} seam={mending.seams.get(index)}/> }
     </ol>
     <div class="row">
       <button class="primary" on.click={session.start_new_rope()}>"New rope"</button>
@@ -51,4 +44,22 @@ pub view Summary(mending: Mending) {
       <button on.click={copy_challenge(mending.seed, mending.score())}>"Dare a friend"</button>
     </div>
   </section>
+}
+
+view SeamRow(index: NeedleIndex, seam: Seam?) {
+  <li>
+    <button
+      class="plain seam"
+      aria-describedby="practice-hint"
+      on.click={session.open_practice(index)}
+    >
+      if seam is some(sewn) {
+        <span class="motif">{sewn.motif.name}</span>" "<b>{words.thickness(sewn)}</b>
+        if sewn.timing is some(timing) { " "<small>{words.how_it_went(timing)}</small> }
+      } else {
+        <span class="unsewn">"No rope left"</span>
+      }
+      <Icon name={icons.chevron_right}/>
+    </button>
+  </li>
 }

@@ -129,12 +129,12 @@ test "a dare has the score, and a link to the same rope" {
   expect tab.is_visible("Copied your score and a link to this rope.")
 }
 
-test "on an upright phone, the message that a dare was copied covers no button" {
+test "on a phone, the message that a dare was copied covers no button" {
   set_time_limit(2m)
   tab = open_game()
   play_holds(tab, [400, 400])
   tab.click("Dare a friend")
-  for (width, height) in [(320, 480), (375, 553), (390, 844)] {
+  for (width, height) in [(320, 480), (375, 553), (390, 844), (568, 320)] {
     tab.resize(width, height)
     wait(500ms)
     toast = tab.bounding_box(css(".toast"))
@@ -152,10 +152,15 @@ test "a link that's been mangled still gives a rope" {
   }
 }
 
-test "on a small phone that's held sideways, none of the summary is cut off" {
+test "on a small phone, none of the summary is cut off" {
   set_time_limit(2m)
   tab = open_game()
   play_holds(tab, [2950, 3300, 400, 400, 400])
   tab.resize(568, 320)
   expect tab.is_visible("Not a strand left") and not tab.overflows_horizontally(css(".summary"))
+  for (width, height) in [(568, 320), (320, 480)] {
+    tab.resize(width, height)
+    (box, buttons) = (tab.bounding_box(css(".summary")), tab.bounding_box(css(".summary .row")))
+    expect buttons.y + buttons.height <= box.y + box.height
+  }
 }

@@ -54,6 +54,10 @@ view Help(on.close) {
       <li><b>"Five seconds of twisting throws a kink,"</b>" which costs you that seam."</li>
     </ul>
     <p>"You score a point for each strand in each seam."</p>
+    <p>
+      <b>"To practice a needle,"</b>
+      " choose its seam in the list beside your finished patch. Practice changes no score."
+    </p>
     <footer><button class="primary" on.click={on.close()}>"Back to the mending"</button></footer>
   </dialog.Dialog>
 }

@@ -61,8 +61,9 @@ test "the instructions open with nothing cut off, in windows of every shape" {
   }) == []
 }
 
-test "the instructions say how long after the spots line up to let go" {
+test "the instructions say how long after the spots line up to let go, and how to practice" {
   tab = open_game()
   tab.click("How to play")
   expect tab.has_text(role(:dialog), "let go about a third of a second after the spots line up")
+  expect tab.has_text(role(:dialog), "To practice a needle, choose its seam")
 }

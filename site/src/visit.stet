@@ -72,6 +72,10 @@ pub fn Visit.practice(edit self, index: NeedleIndex) {
   }
 }
 
+pub fn Visit.show_me(edit self) {
+  if edit @bench is some(bench) { bench.show_me() }
+}
+
 pub fn Visit.toggle_chalk(edit self) {
   if edit @bench is some(bench) { bench.toggle_chalk() }
 }

@@ -18,7 +18,21 @@ pub fn caption(visit: Visit) -> Caption? {
 
 fn bench_caption(bench: Bench) -> Caption {
   in_a_game = game_caption(bench.turn, bench.challenge, bench.chalked())
+  is_giant = bench.hand != :player
+  sweet_spot = bench.challenge.needle.sweet_spot
   match bench.turn.phase {
+    :twisting(twist) if is_giant and twist < sweet_spot => Caption {
+      headline: "Watch the giant",
+      detail: "He’ll stop at the sweet spot. Press to start a hold of your own.",
+    }
+    :twisting(_) | :flying(_) if is_giant => Caption {
+      headline: "Let go at {seconds(sweet_spot)} seconds",
+      detail: "This is the sweet spot. See where the spots lie.",
+    }
+    :landed(_, _) if is_giant => Caption {
+      ..in_a_game,
+      detail: "That was the giant’s thrust, so it isn’t a try.",
+    }
     :landed(_, _) => in_a_game
     :kinked(_) => Caption { ..in_a_game, detail: "Let go before the strain bar fills." }
     else => Caption { ..in_a_game, headline: "Practice: the {bench.challenge.motif.name}" }

@@ -2,7 +2,7 @@
 import browser
 import ../disc { Disc }
 import ../needle { Threading, landing }
-import ../rope { Release, Twist, tip_radius }
+import ../rope { Release, Twist, strand_count, tip_radius }
 import ../smithy { Challenge }
 import ../vector { Vector, at }
 import ./dyes { yarn_color }
@@ -14,9 +14,9 @@ const chalk = "#ffffff"
 const success = "#7dffa8"
 const failure = "#d92f3c"
 
-// How many strands have chalk rings, and whether the spots fade so that those can be watched
-// instead.
-pub data Aids { ring_count: Int, fades_spots: Bool }
+// How many strands have chalk rings, and whether the spots are on show to be studied, in which case
+// they neither fade nor lie under the rings.
+pub data Aids { ring_count: Int, is_for_study: Bool }
 
 pub fn center_of(tip: Disc) -> Vector { at(F64(tip.x), F64(tip.y)) }
 
@@ -31,7 +31,9 @@ pub fn draw_spots(pen: Pen, challenge: Challenge, aids: Aids, twist: Twist, to_t
 
   pen.set_line_dash(solid_line)
 
-  fading = if aids.fades_spots { progress(F64(twist), 300, 900) } else { 0.0 }
+  // The spots fade where there's a full set of chalk rings to watch in their place.
+  fades = aids.ring_count == strand_count and not aids.is_for_study
+  fading = if fades { progress(F64(twist), 300, 900) } else { 0.0 }
   pen.global_alpha = 1.0 - 0.65 * fading
   for strand in challenge.needle.bundle {
     center = center_of(strand.tip_at(twist))

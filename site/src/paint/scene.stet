@@ -1,7 +1,6 @@
 // Puts the whole picture together, once for each frame.
 import browser
 import ../play { Play }
-import ../rope { strand_count }
 import ../smithy { Challenge }
 import ../vector { polar }
 import ../visit { Visit }
@@ -33,8 +32,8 @@ pub fn draw(pen: Pen, visit: Visit, framing: Framing, sharpness: F64, seconds: F
 }
 
 fn aids_of(visit: Visit, challenge: Challenge) -> Aids {
-  ring_count = visit.bench?.chalked() else challenge.chalked
-  Aids { ring_count, fades_spots: ring_count == strand_count }
+  bench = visit.bench else return Aids { ring_count: challenge.chalked, is_for_study: false }
+  Aids { ring_count: bench.chalked(), is_for_study: bench.hand != :player }
 }
 
 fn draw_backdrop(pen: Pen, stage: Stage, game: Play, seconds: F64) {

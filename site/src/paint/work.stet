@@ -70,6 +70,7 @@ fn draw_needle_in_hand(
 
 // `to_tips` is the step from the needle's eye to the middle of the rope's tips.
 fn draw_marks(pen: Pen, game: Play, challenge: Challenge, aids: Aids, to_tips: Vector) {
+  if aids.is_for_study { draw_any_chalk(pen, game, challenge, aids) }
   match game.phase {
     :slack(_) | :twisting(_) | :flying(_) =>
       marks.draw_spots(pen, challenge, aids, game.twist(), to_tips)
@@ -77,6 +78,10 @@ fn draw_marks(pen: Pen, game: Play, challenge: Challenge, aids: Aids, to_tips: V
     :kinked(_) | :finished => return
   }
 
+  if not aids.is_for_study { draw_any_chalk(pen, game, challenge, aids) }
+}
+
+fn draw_any_chalk(pen: Pen, game: Play, challenge: Challenge, aids: Aids) {
   if game.phase is :twisting(twist) and Release.of(twist) is some(release) {
     marks.draw_chalk(pen, challenge, aids, release)
   }
