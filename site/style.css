@@ -49,6 +49,11 @@ h1 {
   .toasts { --toasts-inset: 0.5rem auto auto 0.5rem; width: min(22rem, 100% - 7rem) }
 }
 
+/* The bench needs nearly all of the height. */
+@media (orientation: landscape) and (max-height: 380px) {
+  main:has(.bench) h1 { top: 0.5rem; left: 0.8rem; max-width: none; font-size: 1.1rem }
+}
+
 @media (orientation: landscape) {
   .toasts { max-width: calc(50% - 1.5rem) }
 }

@@ -1,7 +1,7 @@
 import test_tabs { BoundingBox, TestColor, css, wait }
 import ./helpers {
   color_on_needle, desktop, hold_for, is_green, is_in_eye, is_open, is_red, laptop, move_to,
-  needle_at, open_game, play_holds, sideways_phone, upright_phone,
+  needle_at, open_game, open_link, play_holds, sideways_phone, upright_phone,
 }
 import ./needle { landing }
 import ./paint/stage
@@ -177,4 +177,9 @@ test "on a phone, held either way, the controls fit and leave the eye clear" {
 test "random clicks and keys don't break the page" {
   set_time_limit(5m)
   open_game().run_random_steps(25)
+}
+
+test "random clicks and keys don't break the bench" {
+  set_time_limit(5m)
+  open_link("/?rope=7&practice=6").run_random_steps(25)
 }

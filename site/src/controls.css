@@ -105,7 +105,26 @@ li.empty-seam { background: var(--madder) }
   li { width: 1.4rem; height: 1.4rem; font-size: 0.7rem }
 }
 
-/* With the bench in it the plaque is tall, so it stands to the left of the eye. */
-@media (orientation: landscape) and (not ((min-width: 900px) and (min-height: 620px))) {
-  .controls:has(:global(.bench)) { inset: auto auto 0.4rem 0.4rem; width: min(24rem, 50% + min(8vw, 13vh) - 0.6rem) }
+/* These are the windows in which practice.css leaves the bench in the plaque. The rest then makes
+   do with less, and keeps one height, so that the bench's buttons don't move as the words change. */
+@media (max-aspect-ratio: 1), (width < 900px), (height < 620px) {
+  .controls:has(:global(.bench)) {
+    gap: 0.25rem 0.6rem;
+    padding: 0.5rem 0.7rem;
+
+    h2 { font-size: 1rem }
+    [role=status] p { min-height: 2rem; font-size: 0.78rem; line-height: 1rem }
+    button { min-height: clamp(1.9rem, 6vh, 2.7rem); padding-block: 0 }
+
+    /* It's tall, so it stands to the left of the eye. */
+    @media (orientation: landscape) {
+      inset: auto auto 0.4rem 0.4rem;
+      width: min(24rem, 50% + min(8vw, 13vh) - 0.6rem);
+    }
+
+    @media (orientation: landscape) and (max-width: 440px) {
+      padding: 0.4rem;
+      .strain span { display: none }
+    }
+  }
 }

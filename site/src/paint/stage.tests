@@ -1,6 +1,7 @@
 import test_tabs { BoundingBox, BrowserTab, TestColor, css, wait }
 import ../helpers {
-  color_at, is_open, is_uncut, needle_at, open_game, play_holds, windows_that_fail,
+  color_at, is_open, is_uncut, needle_at, open_game, open_link, play_holds, thrust_after,
+  windows_that_fail,
 }
 import ../needle { Needle }
 
@@ -26,7 +27,7 @@ fn show_in(tab: BrowserTab, width: Int, height: Int, shows_patch: Bool) -> Place
 fn is_in_sight(tab: BrowserTab, place: Place, steps: F64) -> Bool {
   (center, reach) = (place.center, steps * place.step)
   window = tab.bounding_box(css("canvas"))
-  covers = tab.bounding_boxes(css(".controls, .summary, h1, .tally > *, .toolbar"))
+  covers = tab.bounding_boxes(css(".controls, .bench, .summary, h1, .tally > *, .toolbar"))
   reach <= center.x <= window.width - reach
     and reach <= center.y <= window.height - reach
     and covers.all(cover => (nearest_in(cover, center) - center).length() >= reach)
@@ -101,4 +102,49 @@ test "the patch and the summary are wholly in sight, in windows of every shape" 
   expect windows_that_fail((width, height) => {
     shows_whole_patch(tab, width, height) and is_uncut(tab, ".summary")
   }) == []
+}
+
+// Whether each part of the bench and the plaque is in the window, and clear of all the others.
+fn has_room_for_the_bench(tab: BrowserTab) -> Bool {
+  window = tab.bounding_box(css("canvas"))
+  parts = tab.bounding_boxes(
+    css(
+      "h1, .toolbar, .bench h3, [role=tab], .counts div, .track, .gauge span, figcaption, .tools > *, .controls [role=status], progress, #twist"
+    )
+  )
+  parts.size == 22
+    and parts.all(
+      part => 0.0 <= part.x <= window.width - part.width
+        and 0.0 <= part.y <= window.height - part.height
+    )
+    and parts.all(part => parts.count(other => other.overlaps(part)) == 1)
+    and not tab.overflows_horizontally(css(".bench"))
+}
+
+// "Back to the patch" is the longer way out, and the serpent has the longest caption.
+test "the eye and the bench are wholly in sight, in windows of every shape" {
+  set_time_limit(5m)
+  tab = open_game()
+  play_holds(tab, [400, 400])
+  tab.click(css(".summary li:nth-child(4) button"))
+  for ms in [400, 3800] { thrust_after(tab, ms) }
+  wait(3s)
+  needle = needle_at(3)
+  expect windows_that_fail((width, height) => {
+    shows_whole_eye(tab, needle, width, height)
+      and is_uncut(tab, ".controls")
+      and has_room_for_the_bench(tab)
+  }) == []
+}
+
+test "on a phone, the bench's buttons stay where they are as the caption changes" {
+  set_time_limit(2m)
+  tab = open_link("/?rope=7&practice=4")
+  for (width, height) in [(320, 480), (390, 844), (568, 320)] {
+    tab.resize(width, height)
+    tab.click(css("[role=tab]:nth-child(4)"))
+    before = tab.bounding_box("Show me")
+    thrust_after(tab, 400)
+    expect tab.bounding_box("Show me") == before
+  }
 }
