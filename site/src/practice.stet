@@ -9,9 +9,15 @@ import ./words
 
 const needles: List<NeedleIndex> = List.filled_by(needle_count, index => index)
 
-// It lies in the area that takes holds, where a press on a button would twist the rope too.
+// It lies in the area that takes holds, where a press on a button would twist the rope too, and the
+// mouseup that follows a tap would let go for the mouse.
 pub view Practice(bench: Bench) {
-  <section class="bench" aria-labelledby="bench-title" on.pointerdown={event.stop_propagation()}>
+  <section
+    class="bench"
+    aria-labelledby="bench-title"
+    on.pointerdown={event.stop_propagation()}
+    on.mouseup={event.stop_propagation()}
+  >
     <div class="picker">
       <h3 id="bench-title">"Practice"</h3>
       <tabs.Tabs

@@ -247,6 +247,23 @@ test "the arrow keys switch needles, and a press on the bench doesn't twist the 
   expect caption(tab)[0] == "Practice: the toadstool"
 }
 
+test "a finger's tap on the bench doesn't let go for the mouse" {
+  set_time_limit(2m)
+  tab = open_link(coral)
+  tab.hover("Hold to twist")
+  tab.pointer_down()
+  wait(1s)
+  tab.tap("Full chalk")
+  wait(1s)
+  expect strain(tab) == "40" and tab.is_checked("Full chalk")
+
+  // The mouse itself can let go over the bench.
+  tab.point_at(css(".track"), 5, 5)
+  tab.pointer_up()
+  wait(500ms)
+  expect counts(tab) == "1 0 0"
+}
+
 test "a link to practice is dealt a rope if it needs one, and is ignored if it names no needle" {
   set_time_limit(2m)
   tab = open_link("/")
