@@ -2,8 +2,8 @@
 // thrown away after its verdict. So the button works by the game's very rules.
 import ./gauge { Band, band_of, is_band_of }
 import ./mending { Mending }
-import ./play { Phase, Play, longest_frame_ms }
-import ./rope { strand_count }
+import ./play { Phase, Play, advanced, interrupted, longest_frame_ms, pressed, released }
+import ./rope { Release, strand_count }
 import ./smithy { Challenge, NeedleIndex, Seed, needle_count }
 import ./tries { Tries }
 
@@ -55,7 +55,7 @@ spec fn is_flawless(phase: Phase, still_ms: Int, sweet_spot: Int) -> Bool {
 // Whatever happens, a needle's counts and marks change only as the player's own verdict on it comes
 // up. And a rope in flight is judged at the twist where it was let go, against the needle that it
 // was aimed at.
-spec fn is_counted_once(before: Bench, after: Bench) -> Bool {
+pub spec fn is_counted_once(before: Bench, after: Bench) -> Bool {
   own_tries = match (before.turn.phase, after.turn.phase) {
     _ if before.hand != :player => before.tries()
     (:flying(_), :landed(_, threading)) =>
@@ -222,27 +222,18 @@ pub fn Bench.chalked(self) -> Int {
   if @has_full_chalk { strand_count } else { @challenge.chalked }
 }
 
-// These are what a game would do, for the claims above to compare with.
-spec fn pressed(turn: Play) -> Play {
-  var after = copy turn
-  after.press()
-  after
+// However a game came to this needle with all twelve strands, and whatever has been done at the
+// bench, a release gets the same verdict in both.
+pub proof fn is_judged_as_in_a_game(bench: Bench, game: Mending, release: Release) {
+  require game.seed == bench.seed() and game.first_needle == 0
+  require game.seams.size == bench.index() and game.survivors.size == 12
+  claim if Mending.new(bench.seed(), first_needle: bench.index()) returns _ {
+    game.next is some(met)
+      and identical(bench.challenge.needle.thread(release), met.needle.thread(release))
+  }
 }
 
-spec fn released(turn: Play) -> Play {
-  var after = copy turn
-  after.release()
-  after
-}
-
-spec fn interrupted(turn: Play) -> Play {
-  var after = copy turn
-  after.interrupt()
-  after
-}
-
-spec fn advanced(turn: Play, frame_ms: Size) -> Play {
-  var after = copy turn
-  after.advance(frame_ms)
-  after
+pub proof fn band_passes_all_twelve(bench: Bench, release: Release) {
+  require bench.band.first <= release <= bench.band.last
+  claim bench.challenge.needle.thread(release).passed.size == 12
 }

@@ -143,6 +143,21 @@ test "once the giant has let go, his rope lands whatever is done, and still isn'
   expect bench.tries() == Tries { count: 1 }
 }
 
+test "a try gets the verdict that a perfect game would get there, whatever the chalk" (
+  seed: Seed,
+  index: NeedleIndex,
+  error: i8,
+  has_full_chalk: Bool,
+) {
+  var game = Mending(seed), bench = Bench(seed, index)
+  for earlier in 0..index { _ = game.thrust(needle_at(earlier, seed: seed).sweet_spot) }
+  if has_full_chalk { bench.toggle_chalk() }
+  release: Release = (needle_at(index, seed: seed).sweet_spot + error) / 10 * 10
+  _ = try_hold(edit bench, release)
+  in_the_game = game.thrust(release)
+  expect bench.turn.phase is :landed(_, threading) and threading == in_the_game
+}
+
 // Each hold is near its needle's sweet spot, unless it's a tap or a kink, or is broken.
 type Attempt = tap | kink | broken | off_by(i8)
 type Side = first | last

@@ -21,6 +21,8 @@ pub type Mending {
 }
   // No strand is ever gained or lost track of.
   claim @survivors.size + @peeled_count == strand_count and @peeled_count >= 0
+  // A whole rope is the same rope, however it came this far.
+  claim if @survivors.size == strand_count { @survivors == range_list(0, 12) }
   // The work goes on for as long as there are both needles and strands.
   claim @first_needle + @seams.size <= needle_count
   claim (@next is none) == (@first_needle + @seams.size == needle_count or @survivors.is_empty())

@@ -282,3 +282,28 @@ pub fn Play.twist(self) -> Twist {
     :finished => 0
   }
 }
+
+// What each event does to a game, for claims that something else does the same.
+pub spec fn pressed(play: Play) -> Play {
+  var after = copy play
+  after.press()
+  after
+}
+
+pub spec fn released(play: Play) -> Play {
+  var after = copy play
+  after.release()
+  after
+}
+
+pub spec fn interrupted(play: Play) -> Play {
+  var after = copy play
+  after.interrupt()
+  after
+}
+
+pub spec fn advanced(play: Play, frame_ms: Size) -> Play {
+  var after = copy play
+  after.advance(frame_ms)
+  after
+}

@@ -46,7 +46,7 @@ pub view Summary(mending: Mending) {
   </section>
 }
 
-view SeamRow(index: NeedleIndex, seam: Seam?) {
+view SeamRow(index: NeedleIndex, seam: read Seam?) {
   <li>
     <button
       class="plain seam"

@@ -1,7 +1,7 @@
 // A game, and the practice that may be open in front of it. While it is, the button and the clock
 // go to the bench alone.
-import ./bench { Bench }
-import ./play { Play }
+import ./bench { Bench, is_counted_once }
+import ./play { Play, advanced, interrupted, pressed, released }
 import ./smithy { NeedleIndex, Seed }
 
 pub type Visit { pub readonly game: Play, pub readonly bench: Bench? = none }
@@ -14,6 +14,15 @@ pub type Visit { pub readonly game: Play, pub readonly bench: Bench? = none }
   // Nothing that's done in practice changes the game, and nor does going in or out.
   claim every pub method {
     if old @bench is not none or @bench is not none { identical(@game, old @game) }
+  }
+  claim every pub method except [practice, leave_practice] {
+    (@bench is none) == (old @bench is none)
+  }
+  // The bench keeps its counts for as long as it's open, and isn't left during a flight.
+  claim every pub method {
+    if old @bench is some(before) {
+      if @bench is some(after) { is_counted_once(before, after) } else { not before.is_in_flight() }
+    }
   }
 
 pub fn Visit.new(seed: Seed, practice: NeedleIndex? = none) -> Visit {
@@ -29,19 +38,43 @@ pub fn Visit.shown(self) -> read Play {
 }
 
 pub fn Visit.press(edit self) {
+  claim if old @bench is none {
+    identical(@game, pressed(old @game))
+  } else {
+    Bench.press.calls.size == 1
+  }
+
   if edit @bench is some(bench) { bench.press() } else { @game.press() }
 }
 
 pub fn Visit.release(edit self) {
+  claim if old @bench is none {
+    identical(@game, released(old @game))
+  } else {
+    Bench.release.calls.size == 1
+  }
+
   if edit @bench is some(bench) { bench.release() } else { @game.release() }
 }
 
 pub fn Visit.interrupt(edit self) {
+  claim if old @bench is none {
+    identical(@game, interrupted(old @game))
+  } else {
+    Bench.interrupt.calls.size == 1
+  }
+
   if edit @bench is some(bench) { bench.interrupt() } else { @game.interrupt() }
 }
 
 // Gives the game's score, if this frame sewed its last seam.
 pub fn Visit.advance(edit self, frame_ms: Size) -> Int? {
+  claim if old @bench is none {
+    identical(@game, advanced(old @game, frame_ms))
+  } else {
+    Bench.advance.calls.size == 1 and Bench.advance(frame_ms: frame_ms) called
+  }
+
   claim if old @bench is not none { result is none }
   claim result
     == if old @game.mending.next is not none and @game.mending.next is none {
