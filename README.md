@@ -2,7 +2,7 @@
 
 A one-button game on a 2D canvas. A giant has a patch to sew, six oddly shaped needles, and only a frayed ship's rope of twelve strands for thread.
 
-**Hold** Space, the button or anywhere on the picture to twist the rope, and **let go** to thrust it at the eye. Spots on the needle show where the strands point. The rope unwinds as it flies, so let go about a third of a second after they line up. At first, chalk rings show where the strands would land, but the chalk runs out. Strands that miss peel off for good, and the patch at the end shows how thick each seam was. You score a point for each strand in each seam, out of 72.
+**Hold** Space, the button or anywhere on the picture to twist the rope, and **let go** to thrust it at the eye. Spots on the needle show where the strands point. The rope unwinds as it flies, so let go about a third of a second after they line up. At first, chalk rings show where the strands would land, with a green tick for each that would pass, but the chalk runs out. Strands that miss peel off for good, and the patch at the end shows how thick each seam was. You score a point for each strand in each seam, out of 72.
 
 It's written in Stet, whose pages are experimental. It has been tried only in Chromium.
 
@@ -44,11 +44,21 @@ These hold for every rope, and for any order of presses, releases, interruptions
 - **A hold kinks at five seconds and no sooner,** which costs the seam and no strands. Letting go in under 0.3 seconds thrusts nothing, and nor does an interrupted hold. Letting go at any other time before the kink thrusts the rope.
 - **The score is a point for each strand that passed each needle.** It runs from 0 to 72, and 72 takes six seams of twelve strands.
 
+In practice, they hold for any order of switches, "Show me" and changes of chalk as well.
+
+- **A try gets exactly the verdict that a whole rope would get in the game,** at that needle and release, whatever the chalk. Holds, taps, interruptions, flights and kinks are the game's own, except that a press ends a verdict and the same needle comes back.
+- **Every release inside the band passes all twelve strands.** The band takes in the sweet spot, and a release one millisecond outside it loses a strand.
+- **Nothing done in practice changes the game's patch or its score,** and a frame of practice gives no score to record. Practice opens only over a finished game, or one that hasn't begun.
+- **A needle's counts and marks change once for each of your landings or kinks there,** as "Practice" says, and at no other time while the bench is open.
+- **The giant stops at exactly the sweet spot, lets go a second later and passes all twelve,** and that's never counted.
+- **Switching, leaving and "Show me" do nothing to a rope in flight.**
+
 ### Where the proofs stop
 
 - They take two formulas as given: where a tip is at each twist, and how far the rope unwinds.
-- Time moves on only as a frame is drawn, and by 50 ms at most. So a hold is counted in whole frames, and may be out by one. Below 20 frames a second the whole game slows down, and five seconds takes longer. A hold that's begun during a verdict counts from when the next needle comes up.
+- Time moves on only as a frame is drawn, and by 50 ms at most. So a hold is counted in whole frames, and may be out by one. Below 20 frames a second the whole game slows down, and five seconds takes longer. In a game, a hold that's begun during a verdict counts from when the next needle comes up.
 - They begin once a key or a finger has become a press or a release, and end at the game's state. They say nothing of a call that panics.
+- The best score is written from one place, which the compiler checks. That this place passes on just the score that a frame gave is only tested.
 - A few claims go on into the drawing, and rely on Stet's experimental model of a page. The routine that draws a thread beyond the eye is given only strands that passed, and is called as many times as there are of those. Only a peeled strand is given the motion of falling away. The patch is told to write the real score, and each side is given its own seam's count and stitches. What those routines then put on the canvas is only tested.
 
 ### Only tested
@@ -57,20 +67,24 @@ These hold for every rope, and for any order of presses, releases, interruptions
 - That no eye for a whole rope is so wide that timing doesn't matter. One for a thinned rope can be.
 - That a passing tip is clear of the steel when it's measured another way, in floating point, to within a quarter of a step.
 - That keys, mice and fingers work the button, that a second finger doesn't, that a mouse can let go while its other button is down, and that leaving the window, hiding the tab, a canceled touch or the instructions break a hold.
+- That a link opens the right needle and the address follows practice, that the summary's rows open it by pointer and keyboard, that the bench's buttons work and don't twist the rope, and that a key's repeats don't end a verdict.
+- That a whole rope's band fits on the gauge, and where the band and the marks are drawn.
 - That the kink comes at five seconds on the page's clock, at 20, 60 and 144 frames a second.
 - What's on the canvas, which is read back from its pixels for a few ropes:
   - the eye of a whole rope on a desktop, and those of a thinned rope on a desktop, a laptop and a phone held either way, at pixel densities from 1 to 3;
   - the rings, the crosses, the patch's score and the count beside each seam, on a desktop and an upright phone;
+  - the rings' ticks, the chalk in practice, the spots in "Show me" and the moon's dark side, on a desktop;
   - the stitches, which strands run through the eye and which fall away, and a sample of the spots and tips, on a desktop.
-- That no words or buttons lie over the eye or the patch, and that the controls, the summary and the instructions aren't cut off at the top or the sides, in 80 windows from 320 by 320 to 1600 by 970.
+- That no words or buttons lie over the eye or the patch, and that the controls, the bench, the summary and the instructions aren't cut off at the top or the sides, in 80 windows from 320 by 320 to 1600 by 970. No two parts of the bench overlap in those.
+- That on a few phones the tally is clear of the giant's hat, and the "Copied" message of the summary.
 - That muting, in this tab or another, tells the speaker to stop, and that it's sent no more notes.
-- The captions, the tally, the summary and the best score, which are read back from the page.
+- The captions, the tally, the counts, the summary and the best score, which are read back from the page.
 
 The tests read the patch's numbers by the shapes of Liberation Serif's digits, and may misread another font's.
 
 ### Neither
 
-The rest of the rope, the giant and the harbor were only looked at. The notes of the sounds are tested, but nobody has listened to them, and no test hears what web_audio makes of them. The tests' browser takes the focus from a tab as it hides it, so no test hides a tab that keeps the focus.
+The rest of the rope, the giant and the harbor were only looked at, as were the strain bar's fill and the shapes of the gauge's marks. The notes of the sounds are tested, but nobody has listened to them, and no test hears what web_audio makes of them. The tests' browser takes the focus from a tab as it hides it, so no test hides a tab that keeps the focus.
 
 ## Where the brief was silent
 
@@ -79,14 +93,18 @@ The rest of the rope, the giant and the harbor were only looked at. The notes of
 - Each hold starts from no twist, even if the rope is still unwinding from the last one.
 - The rope frays afresh for each needle. An eye is one of twelve motifs, with a seat drilled for each strand that's left.
 - In a window so small that the words would hide some of the eye or the patch, the picture rises and shrinks to clear them.
+- In practice, Space twists the rope wherever the focus is, as it does in a game. Enter works the bench's buttons and its switch, and the arrow keys go from needle to needle.
+- The choice of chalk holds for all six needles, until you leave practice. Choosing the needle that's already up counts as a switch.
+- In "Show me", the spots are drawn at full strength and over any chalk. A press once the giant has let go is treated as in any flight or verdict.
+- Practice takes the place of the game's address in the browser's history, so Back doesn't close it. The patch plays its tune again when you return to it.
 - A rope's number decides its needles, so `?rope=7` is the same for everyone. The browser keeps your best score and whether the sound is off.
 
 ## The code
 
 It's all in site/src.
 
-- **The rules** have no vars or views: disc, eye, rope, needle, motif, smithy, mending and play, each building on those before it. words and cues turn a game into text and notes.
+- **The rules** have no vars or views: disc, eye, rope, needle, motif, smithy, mending, play, gauge, tries, bench and visit, each building on those before it. words and cues turn a game into text and notes.
 - **The state** is in session, records and sound. web_audio is the speaker, which the tests of sound replace.
-- **The views** are app, controls, summary and toolbar, and paint/ draws the canvas.
+- **The views** are app, controls, practice, summary and toolbar, and paint/ draws the canvas.
 
-The page uses Stet's look, icons, dialog, toasts and tooltips. It leaves out widgets/shortcuts, which runs a command when a key goes down, because the game's one key is held and let go. It leaves out extra/data_table because the six seams are a short list in a fixed order, with nothing to sort or filter.
+The page uses Stet's look, icons, dialog, tabs, toasts and tooltips. It leaves out widgets/shortcuts, which runs a command when a key goes down, because the game's one key is held and let go. It leaves out extra/data_table because the six seams are a short list in a fixed order, with nothing to sort or filter.
