@@ -62,7 +62,7 @@ li { display: grid; margin: 0; counter-increment: seam }
 .motif { flex: 1 }
 .motif::first-letter { text-transform: uppercase }
 small { flex-basis: 100%; color: var(--faded); font-size: 0.92em }
-.unsewn { color: var(--faded) }
+.unsewn { flex: 1; color: var(--faded) }
 
 @container (14.6rem < width < 19rem) {
   .seam { align-content: start; gap: 0 0.3em; padding-inline: 1.25em 0.3em }
