@@ -11,6 +11,14 @@ It's written in Stet, whose pages are experimental. It has been tried only in Ch
     stet test           # runs the tests, of which the page's need Chromium
     stet release        # writes the site to site/dist
 
+## The kink
+
+A rope of twelve strands kinks after five seconds of twisting, and a tenth of a second sooner for each strand that has peeled off. So nine strands kink at 4.7 seconds, and a lone one at 3.9. A kink costs the seam and no strands, so it doesn't bring the next one any sooner.
+
+- **The tally** gives the time once a strand is lost, as in "9 strands left, kinks at 4.7 seconds". With no strand left, it gives none.
+- **The strain bar** is full at the rope's own kink. The creaks, the giant's face and the rope's shiver keep pace with it. During a flight and its verdict, it still measures the rope that set out.
+- **Every eye can still be threaded.** If a thin rope would kink before a needle's sweet spot, or within 30 ms after it, that sweet spot comes a tenth of a second sooner for each lost strand too. The motif stays the same, and no other needle changes.
+
 ## Practice
 
 Each row of the summary says how its release went, and opens practice of that needle. So does a link such as `?rope=7&practice=6`, which deals a rope if it names no valid one. A `practice` other than 1 to 6 is ignored, and a game under way offers none.
@@ -25,8 +33,9 @@ Each row of the summary says how its release went, and opens practice of that ne
 
 ## What the owner has settled
 
-- **A needle may be impossible to miss,** since shared ropes must keep their needles. A strand that's near the rope's axis hardly moves, so about one eye in fifty takes a lone strand at every twist.
-- **A slow device plays in slow motion.** At 10 frames a second the kink takes ten seconds, and the score counts as any other does.
+- **A shared rope has to keep three things:** its motifs in their order, the needles that a whole rope meets, and the same score for the same holds.
+- **A needle may be impossible to miss.** A strand that's near the rope's axis hardly moves, so about one eye in fifty takes a lone strand at every twist.
+- **A slow device plays in slow motion.** At 10 frames a second a whole rope takes ten seconds to kink, and the score counts as any other does.
 - **A reload keeps no game, and no practice counts.**
 
 ## The rules that it keeps
@@ -88,7 +97,6 @@ The rest of the rope, the giant and the harbor were only looked at, as were the 
 
 ## Where the brief was silent
 
-- Five seconds of twisting throws a kink. That costs the seam but no strands, since the rope never sets out.
 - A hold of under 0.3 seconds is a tap, and thrusts nothing. Nor does a hold that's broken by leaving the window, a canceled touch or opening the instructions.
 - Each hold starts from no twist, even if the rope is still unwinding from the last one.
 - The rope frays afresh for each needle. An eye is one of twelve motifs, with a seat drilled for each strand that's left.
@@ -97,7 +105,7 @@ The rest of the rope, the giant and the harbor were only looked at, as were the 
 - The choice of chalk holds for all six needles, until you leave practice. Choosing the needle that's already up counts as a switch.
 - In "Show me", the spots are drawn at full strength and over any chalk. A press once the giant has let go is treated as in any flight or verdict.
 - Practice takes the place of the game's address in the browser's history, so Back doesn't close it. The patch plays its tune again when you return to it.
-- A rope's number decides its needles, so `?rope=7` is the same for everyone. The browser keeps your best score and whether the sound is off.
+- A rope's number decides its needles, so `?rope=7` is the same for everyone whose holds are the same. The browser keeps your best score and whether the sound is off.
 
 ## The code
 
