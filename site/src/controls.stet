@@ -1,5 +1,5 @@
 // The caption, the strain bar and the button, which lie over the picture while there's a needle.
-import ./rope { kink_twist }
+import ./rope { latest_kink }
 import ./session
 import ./smithy { needle_count }
 import ./words
@@ -45,7 +45,7 @@ pub view HoldArea(children: view(), ...div) {
 
 // The children are in the plaque, unless their styles find them room under the title.
 pub view Controls(caption: words.Caption, children: view()) {
-  live strain = session.visit.shown().twist() * 100 / kink_twist
+  live strain = session.visit.shown().twist() * 100 / latest_kink
 
   <div class="controls">
     children()

@@ -1,6 +1,6 @@
 // Which sound goes with each moment of the game, and the notes that it's made of.
 import ./play { Play }
-import ./rope { kink_twist }
+import ./rope { latest_kink }
 
 // A cue sounds once, when it takes the place of another. So the creaks are numbered.
 pub type Cue =
@@ -19,7 +19,7 @@ pub fn cue_of(game: Play) -> Cue {
 
     // The creaks come faster and faster, which warns of the kink.
     :twisting(twist) =>
-      :creak(creak_count * twist * (twist + 2000) / (kink_twist * (kink_twist + 2000)))
+      :creak(creak_count * twist * (twist + 2000) / (latest_kink * (latest_kink + 2000)))
     :flying(_) => :thrust
     :landed(_, threading) => :landing(threading.passed.size, threading.peeled.size)
     :kinked(_) => :kink

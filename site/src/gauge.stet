@@ -1,6 +1,6 @@
 // The gauge that practice measures a release on, and the band of it that loses no strand.
 import ./needle { Needle }
-import ./rope { Release, kink_twist, least_release }
+import ./rope { Release, latest_kink, least_release }
 
 // The gauge runs this many milliseconds to each side of the sweet spot.
 pub const reach_ms = 500
@@ -33,7 +33,7 @@ pub fn band_of(needle: Needle) -> Band {
   while first > least_release and is_clean(needle, first - 1) { first -= 1 }
 
   var last: Release = needle.sweet_spot
-  while last + 1 < kink_twist and is_clean(needle, last + 1) { last += 1 }
+  while last + 1 < latest_kink and is_clean(needle, last + 1) { last += 1 }
 
   Band { first, last }
 }

@@ -1,13 +1,14 @@
 // Forging a needle for a bundle of strands, and thrusting that bundle at it.
 import ./disc { Disc }
 import ./eye { Eye, lies_inside }
-import ./rope { Release, Strand, kink_twist, least_release, on_arrival }
+import ./rope { Release, Strand, latest_kink, least_release, on_arrival }
 
 // A release this many milliseconds early or late still threads every strand.
 pub const leeway = 30
 
-// The release that an eye is shaped for. All of its leeway comes after a tap and before the kink.
-pub type SweetSpot = Int where least_release + leeway <= it < kink_twist - leeway
+// The release that an eye is shaped for. All of its leeway comes after a tap, and before a whole
+// rope's kink.
+pub type SweetSpot = Int where least_release + leeway <= it < latest_kink - leeway
 
 // How much wider than its tip a strand's seat is drilled, at the least.
 pub type Clearance = Int where 0 <= it <= 40

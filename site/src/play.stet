@@ -39,10 +39,11 @@ pub type Play {
 // The rope is only in hand while there's a needle to thread, and never twists by itself or past the
 // kink. The patch is only shown once there's no needle left to thread.
 spec fn is_possible(phase: Phase, mending: Mending, is_held: Bool) -> Bool {
+  kink = kink_twist(mending.survivors.size)
   match phase {
-    :slack(twist) => mending.next is not none and twist < kink_twist
-    :twisting(twist) => mending.next is not none and twist < kink_twist and is_held
-    :flying(_) => mending.next is not none
+    :slack(twist) => mending.next is not none and twist < kink
+    :twisting(twist) => mending.next is not none and twist < kink and is_held
+    :flying(release) => mending.next is not none and release < kink
     :landed(_, _) | :kinked(_) => true
     :finished => mending.next is none
   }
@@ -183,11 +184,13 @@ pub fn Play.advance(edit self, frame_ms: Size) {
     or (old @phase is :flying(_) and @phase is :landed(_, _))
 
   // Each phase runs by the frames' clock, on which no frame counts as over 50 ms. A hold kinks at
-  // five seconds and no sooner, and has to be pressed afresh. Time alone never thrusts or twists.
+  // five seconds, less a tenth for each strand that has peeled off, and no sooner. It then has to
+  // be pressed afresh. Time alone never thrusts or twists.
+  spec kink_ms = 5000 - 100 * old @mending.peeled_count
   spec elapsed = old @phase_ms + min(frame_ms, 50)
   claim match old @phase {
     :slack(_) => @phase is :slack(_)
-    :twisting(_) if elapsed < 5000 => @phase is :twisting(twist) and twist == elapsed
+    :twisting(_) if elapsed < kink_ms => @phase is :twisting(twist) and twist == elapsed
     :twisting(_) => @phase is :kinked(_) and @phase_ms == 0 and not @is_held
     :flying(_) if elapsed < flight_ms => @phase is :flying(_) and @phase_ms == elapsed
     :flying(_) => @phase is :landed(_, _) and @phase_ms == 0
@@ -204,7 +207,7 @@ pub fn Play.advance(edit self, frame_ms: Size) {
   @needle_ms += ms
   match @phase {
     :slack(twist) => @phase = :slack(max(0, twist - ms * slackening_rate))
-    :twisting(twist) if twist + ms < kink_twist => @phase = :twisting(twist + ms)
+    :twisting(twist) if twist + ms < @kink_twist() => @phase = :twisting(twist + ms)
     :twisting(_) => return @throw_kink()
     :flying(release) => if @phase_ms + ms >= flight_ms { return @land(release) }
     :landed(_, _) | :kinked(_) => if @phase_ms + ms >= verdict_ms { return @take_next_needle() }
@@ -269,6 +272,12 @@ pub fn Play.needle_number(self) -> Int {
     + if @phase is :slack(_) | :twisting(_) | :flying(_) { 1 } else { 0 }
 }
 
+// The twist at which the rope on show kinks. Through a verdict, that's still the rope that set out.
+fn Play.kink_twist(self) -> Twist {
+  shown = @challenge() else panic("there's no needle")
+  kink_twist(shown.needle.bundle.size)
+}
+
 // The twist that the rope has just now. In flight it runs down to what it will have on arrival.
 pub fn Play.twist(self) -> Twist {
   claim if @phase is :twisting(_) { result == @phase_ms }
@@ -278,7 +287,7 @@ pub fn Play.twist(self) -> Twist {
     :slack(twist) | :twisting(twist) => twist
     :flying(release) => release - (release - rope.on_arrival(release)) * @phase_ms / flight_ms
     :landed(_, threading) => rope.on_arrival(threading.release)
-    :kinked(_) => kink_twist
+    :kinked(_) => @kink_twist()
     :finished => 0
   }
 }

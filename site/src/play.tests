@@ -77,8 +77,34 @@ test "a press during the verdict starts the next twist, if it's still held" {
   expect play.phase == :twisting(100)
 }
 
-test "a player whose frames take a second can still sew a perfect patch" (seed: Seed) {
+fn sew(edit play: Play, ms: Size) {
+  hold(edit play, ms)
+  play.release()
+  pass(edit play, flight_ms + verdict_ms)
+}
+
+test "a thin rope thrusts until 1 ms before its own kink, which brings the next one no sooner" {
+  (seed, first_hold, strands, kink_ms): (Seed, Size, Int, Size) =
+    each((7, 3300, 9, 4700), (7, 4950, 6, 4400), (4, 400, 1, 3900))
+
   var play = Play(seed)
+  sew(edit play, first_hold)
+  for _ in 0..2 {
+    hold(edit play, kink_ms - 10)
+    play.advance(9)
+    var let_go = copy play
+    let_go.release()
+    expect let_go.phase == :flying(kink_ms - 1)
+
+    play.advance(1)
+    expect play.phase is :kinked(_) and play.twist() == kink_ms
+    expect play.mending.survivors.size == strands
+    pass(edit play, verdict_ms)
+  }
+}
+
+// Lets go at every sweet spot that's left, with frames that take a second.
+fn finish_slowly(edit play: Play) {
   while play.phase is not :finished {
     if play.phase is :slack(_) { play.press() }
     if play.phase is :twisting(twist) and play.mending.next is some(next) {
@@ -87,8 +113,23 @@ test "a player whose frames take a second can still sew a perfect patch" (seed: 
 
     play.advance(1000)
   }
+}
 
+test "a player whose frames take a second can still sew a perfect patch" (seed: Seed) {
+  var play = Play(seed)
+  finish_slowly(edit play)
   expect play.mending.score() == 72
+}
+
+test "however few strands a first hold leaves, they can all sew every seam" (
+  seed: Seed,
+  first_hold: Release,
+) {
+  var play = Play(seed)
+  sew(edit play, first_hold)
+  left = play.mending.survivors.size
+  finish_slowly(edit play)
+  expect play.mending.score() == 6 * left
 }
 
 type Step = press | release | interrupt | wait(u8)
@@ -104,7 +145,7 @@ test "the button can be worked in any order" (steps: [Step]) {
     }
 
     expect (play.challenge() is none) == (play.phase is :finished)
-    expect 1 <= play.needle_number() <= 6 and play.twist() <= kink_twist
+    expect 1 <= play.needle_number() <= 6 and play.twist() <= rope.latest_kink
   }
 }
 
@@ -152,7 +193,7 @@ test "a game agrees with a plain account of its holds" (seed: Seed, turns: [Hold
   for turn in turns {
     if seams.size == 6 or yarns.is_empty() { break }
     held_ms = turn.frames * min(turn.frame_ms, 50)
-    if held_ms >= 5000 {
+    if held_ms >= 3800 + 100 * yarns.size {
       seams.push([])
     } else if held_ms >= 300 and not turn.is_broken {
       aimed_at = smithy.challenge(seed, seams.size, yarns).needle

@@ -288,14 +288,14 @@ test "six clean tries set no best score, and the rope can then be sewn from the 
   expect tab.address() == "/?rope=7" and tab.is_focused("Hold to twist")
   expect caption(tab)[0] == "Needle 1 of 6: the toadstool" and tab.is_visible("12 strands left")
   expect tab.count(css("li.sewn")) == 0 and tab.count(css(".bench")) == 0
-  play_holds(tab, [2950, 3400, 5100, 3950, 4100, 4350])
+  play_holds(tab, [2950, 3400, 5100, 3950, 4100, 3550])
   expect tab.texts(css(".summary p")) == ["Rope No. 7 scored 33 of 72. That’s your best yet!"]
 }
 
 test "a row of the summary opens its needle, and the patch is the same on coming back" {
   set_time_limit(5m)
   tab = open_link("/?rope=7")
-  play_holds(tab, [2950, 3400, 5100, 3950, 4100, 4350])
+  play_holds(tab, [2950, 3400, 5100, 3950, 4100, 3550])
   summary = tab.texts(css(".summary p, .summary li"))
   expect summary[0] == "Rope No. 7 scored 33 of 72. That’s your best yet!"
 

@@ -4,15 +4,20 @@ import ./disc { Disc }
 pub const strand_count = 12
 pub const tip_radius = 11
 
-// Twist is counted in milliseconds of holding.
-pub const kink_twist = 5000
-pub type Twist = Int where 0 <= it <= kink_twist
+pub type StrandCount = Int where 0 <= it <= strand_count
+
+// Twist is counted in milliseconds of holding, and no rope bears more of it than a whole one.
+pub const latest_kink = 5000
+pub type Twist = Int where 0 <= it <= latest_kink
+
+// The twist at which a rope of this many strands kinks.
+pub fn kink_twist(strands: StrandCount) -> Twist { latest_kink - 100 * (strand_count - strands) }
 
 // Anything less than this is a tap, which would only throw the whole rope away.
 pub const least_release = 300
 
-// A twist at which the rope can be let go and thrust.
-pub type Release = Int where least_release <= it < kink_twist
+// A twist at which a whole rope can be let go and thrust.
+pub type Release = Int where least_release <= it < latest_kink
 
 // This says which of the rope's strands one is, and so what color it has.
 pub type Yarn = Int where 0 <= it < strand_count
@@ -22,7 +27,7 @@ pub type Yarn = Int where 0 <= it < strand_count
 pub data Strand { yarn: Yarn, angle: F64, reach: F64, whirl: F64 }
 
 // The share of their slack reach that the strands have left.
-pub fn spread_at(twist: Twist) -> F64 { 1.0 - 0.55 * F64(twist) / F64(kink_twist) }
+pub fn spread_at(twist: Twist) -> F64 { 1.0 - 0.55 * F64(twist) / F64(latest_kink) }
 
 pub fn Strand.angle_at(self, twist: Twist) -> F64 { @angle + @whirl * F64(twist) }
 pub fn Strand.reach_at(self, twist: Twist) -> F64 { @reach * spread_at(twist) }

@@ -18,3 +18,10 @@ test "a strand can be laid through any point" (x: i8, y: i8, twist: Twist) {
   tip = Strand.through(F64(x), F64(y), twist, 3, 0.003).tip_at(twist)
   expect (tip.x, tip.y) == (Int(x), Int(y))
 }
+
+test kink_twist {
+  12 => 5000
+  11 => 4900
+  9  => 4700
+  1  => 3900
+}

@@ -3,8 +3,8 @@ import math { tau }
 import random { Rng }
 import ./disc { Disc }
 import ./motif { Motif, Stroke }
-import ./needle { Clearance, Needle, SweetSpot }
-import ./rope { Strand, Twist, Yarn, on_arrival }
+import ./needle { Clearance, Needle, SweetSpot, leeway }
+import ./rope { Strand, StrandCount, Twist, Yarn, kink_twist, latest_kink, on_arrival }
 import ./vector { Vector, at }
 
 pub const needle_count = 6
@@ -30,18 +30,25 @@ pub data Challenge { motif: Motif, needle: Needle, chalked: Int }
 
 // The rope frays afresh for each needle, in a way that comes together as the motif at one twist.
 pub fn challenge(seed: Seed, index: Int, yarns: [Yarn]) -> Challenge {
-  require 0 <= index < needle_count
+  require 0 <= index < needle_count and yarns.size <= rope.strand_count
   claim result.needle.bundle.map(strand => strand.yarn) == yarns
 
   level = levels[index]
   var rng = random.stream(seed, index)
   motif = if rng.chance(0.5) { level.motifs.0 } else { level.motifs.1 }
-  sweet_spot: SweetSpot = level.earliest + rng.below(500)
+  sweet_spot = within_reach(level.earliest + rng.below(500), yarns.size)
   strokes = askew(motif.strokes(), edit rng)
   whole_rope = fray(strokes, on_arrival(sweet_spot), tau / level.turn_ms, edit rng)
   bundle = yarns.map(yarn => Strand { ..whole_rope[yarn], yarn })
   needle = Needle.forge(bundle, strokes.flat_map(drill), sweet_spot, level.clearance)
   Challenge { motif, needle, chalked: level.chalk }
+}
+
+// A thin rope may kink too soon for a whole rope's sweet spot. That then comes as much sooner as
+// the kink does, which leaves the player as long between the two as a whole rope has.
+fn within_reach(sweet_spot: SweetSpot, strands: StrandCount) -> SweetSpot {
+  kink = kink_twist(strands)
+  if sweet_spot + leeway < kink { sweet_spot } else { sweet_spot - (latest_kink - kink) }
 }
 
 // Tilts a motif a little, and mirrors it half of the time.

@@ -1,5 +1,5 @@
 import ./needle { landing }
-import ./rope { kink_twist, least_release, strand_count, tip_radius }
+import ./rope { latest_kink, least_release, strand_count, tip_radius }
 import ./vector { polar }
 
 fn whole_rope() -> List<Yarn> { List.filled_by(strand_count, yarn => yarn) }
@@ -21,12 +21,37 @@ test "an eye has seats only for the strands that are left" {
   expect thin.eye.holes.size == full.eye.holes.size - 10
 }
 
+// A whole rope's coral is at 4472. Seven strands kink at 4500, which is within its leeway.
+test "a sweet spot comes sooner only for a rope that would kink too soon for it" {
+  sweet_spots =
+    [12, 8, 7, 4, 1].map(strands => challenge(7, 5, whole_rope()[..strands]).needle.sweet_spot)
+  expect sweet_spots == [4472, 4472, 3972, 3672, 3372]
+}
+
+test "a sweet spot stays if the last of its leeway is 1 ms before the kink" {
+  expect within_reach(3869, 1) == 3869 and within_reach(3870, 1) == 2770
+}
+
+test "a thinned rope meets the same motif, and its tips land in the same places" (
+  seed: Seed,
+  index: NeedleIndex,
+  last: Yarn,
+) {
+  (full, thin) =
+    (challenge(seed, index, whole_rope()), challenge(seed, index, whole_rope()[..last + 1]))
+  expect thin.motif == full.motif
+  for i, strand in thin.needle.bundle {
+    expect landing(strand, thin.needle.sweet_spot)
+      == landing(full.needle.bundle[i], full.needle.sweet_spot)
+  }
+}
+
 // A tight rope can slip through a roomy eye a second time, near the kink, and the brief allows
 // that.
 test "no eye is so wide that timing doesn't matter" (seed: Seed, index: NeedleIndex) {
   needle = challenge(seed, index, whole_rope()).needle
   var clean_releases = 0
-  for release in least_release..kink_twist by 100 {
+  for release in least_release..latest_kink by 100 {
     if needle.thread(release).peeled.is_empty() { clean_releases += 1 }
   }
 
@@ -69,8 +94,10 @@ test "a tip that passes is clear of the steel, to within a quarter of a step" (
 test "no eye breaks out of the needle's head, which reaches 200 from its middle" (
   seed: Seed,
   index: NeedleIndex,
+  last: Yarn,
 ) {
-  for hole in challenge(seed, index, whole_rope()).needle.eye.holes {
+  ropes = [whole_rope(), whole_rope().filter(yarn => yarn <= last)]
+  for hole in ropes.flat_map(yarns => challenge(seed, index, yarns).needle.eye.holes) {
     expect F64(hole.x).hypot(F64(hole.y)) + F64(hole.radius) <= 190.0
   }
 }

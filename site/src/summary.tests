@@ -21,7 +21,7 @@ fn drawn_thickness(tab: BrowserTab, side: Int) -> Int {
 test "the finished patch and its list show how thick each seam was, and how its release went" {
   set_time_limit(5m)
   tab = open_game()
-  play_holds(tab, [2950, 3400, 5100, 3950, 4100, 4350])
+  play_holds(tab, [2950, 3400, 5100, 3950, 4100, 3550])
   expect tab.texts(css(".summary li")) == [
     "Toadstool 12 strands clean",
     "Fish 9 strands 0.11 seconds late",
@@ -39,6 +39,15 @@ test "the finished patch and its list show how thick each seam was, and how its 
   for (side, strands) in [(0, 12), (1, 9), (3, 5), (4, 4), (5, 3)] {
     expect drawn_thickness(tab, side) == strands
   }
+}
+
+test "four strands kink at 4.2 seconds, before a whole rope's sweet spot at the coral" {
+  set_time_limit(5m)
+  tab = open_game()
+  play_holds(tab, [2950, 3400, 5100, 3950, 4100, 4350])
+  expect tab.texts(css(".summary li"))[4..]
+    == ["Lightning 4 strands 0.11 seconds late", "Coral kinked"]
+  expect tab.is_visible("Rope No. 7 scored 30 of 72.")
 }
 
 test "a perfect game, in which the chalk runs out" {

@@ -51,7 +51,10 @@ view Help(on.close) {
         <b>"Strands that strike the steel peel off"</b>
         " for good. Every eye can take all that you have left, at the right moment."
       </li>
-      <li><b>"Five seconds of twisting throws a kink,"</b>" which costs you that seam."</li>
+      <li>
+        <b>"Five seconds of twisting throws a kink,"</b>
+        " which costs you that seam. It comes a tenth of a second sooner for each strand that has peeled off."
+      </li>
     </ul>
     <p>"You score a point for each strand in each seam."</p>
     <p>

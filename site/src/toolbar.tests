@@ -67,3 +67,10 @@ test "the instructions say how long after the spots line up to let go, and how t
   expect tab.has_text(role(:dialog), "let go about a third of a second after the spots line up")
   expect tab.has_text(role(:dialog), "To practice a needle, choose its seam")
 }
+
+test "the instructions say when a whole rope kinks, and a thin one" {
+  tab = open_game()
+  tab.click("How to play")
+  expect tab.has_text(role(:dialog), "Five seconds of twisting throws a kink")
+  expect tab.has_text(role(:dialog), "a tenth of a second sooner for each strand that has peeled")
+}

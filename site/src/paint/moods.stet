@@ -1,7 +1,7 @@
 // How the giant feels about what's happening.
 import ../mending { perfect_score }
 import ../play { Play, verdict_ms }
-import ../rope { Twist, kink_twist }
+import ../rope { Twist, latest_kink }
 import ./giant { Mood }
 import ./pen { eased, progress }
 
@@ -18,7 +18,7 @@ pub fn mood_of(game: Play) -> Mood {
       share = F64(threading.passed.size) / F64(challenge.needle.bundle.size)
       reaction(game, straining(threading.release), mixed(dismayed, delighted, share * share))
     }
-    :kinked(_) => reaction(game, straining(kink_twist), startled)
+    :kinked(_) => reaction(game, straining(latest_kink), startled)
     :finished => {
       share = F64(game.mending.score()) / F64(perfect_score)
       mixed(calm, mixed(dismayed, delighted, share), eased(progress(F64(game.phase_ms), 300, 900)))
@@ -27,7 +27,7 @@ pub fn mood_of(game: Play) -> Mood {
 }
 
 fn straining(twist: Twist) -> Mood {
-  strain = F64(twist) / F64(kink_twist)
+  strain = F64(twist) / F64(latest_kink)
   focused = Mood { squint: 0.9, frown: strain, smile: -0.4 * strain, flush: strain * strain }
   mixed(calm, focused, eased(progress(F64(twist), 0, 500)))
 }

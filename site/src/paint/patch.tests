@@ -80,7 +80,7 @@ fn numbers_on_patch(tab: BrowserTab, screen: Screen, patch_scale: F64) -> Number
 test "the patch has the score in its middle, and each seam's count beside that seam" {
   set_time_limit(5m)
   tab = open_game()
-  play_holds(tab, [2950, 3400, 5100, 3950, 4100, 4350])
+  play_holds(tab, [2950, 3400, 5100, 3950, 4100, 3550])
   wait(2500ms)
   expect numbers_on_patch(tab, desktop, 1)
     == Numbers { score: "33", out_of: "72", seams: ["12", "9", "0", "5", "4", "3"] }

@@ -2,7 +2,7 @@
 // us, so they keep the very pattern that the rules give them.
 import browser
 import math { pi, tau }
-import ../rope { Strand, Twist, Yarn, kink_twist, tip_radius }
+import ../rope { Strand, Twist, Yarn, latest_kink, tip_radius }
 import ../vector { Vector, at, blend, polar }
 import ./dyes { yarn_color }
 import ./marks { center_of }
@@ -44,7 +44,7 @@ pub fn pieces_of(strand: Strand, pose: Pose, moved: fn(F64) -> Vector) -> List<P
 
 // Near the grip a strand is laid up with the others, and toward its tip it splays out by itself.
 fn bead_at(strand: Strand, pose: Pose, share: F64) -> Bead {
-  strain = F64(pose.twist) / F64(kink_twist)
+  strain = F64(pose.twist) / F64(latest_kink)
   frayed = progress(share, blend(0.2, 0.55, strain), 1.0)
   splay = frayed * frayed * (2.0 - frayed)
   heading = (pose.tips - pose.grip).angle()
