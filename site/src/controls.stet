@@ -1,5 +1,4 @@
 // The caption, the strain bar and the button, which lie over the picture while there's a needle.
-import ./rope { latest_kink }
 import ./session
 import ./smithy { needle_count }
 import ./words
@@ -45,7 +44,7 @@ pub view HoldArea(children: view(), ...div) {
 
 // The children are in the plaque, unless their styles find them room under the title.
 pub view Controls(caption: words.Caption, children: view()) {
-  live strain = session.visit.shown().twist() * 100 / latest_kink
+  live strain = session.visit.shown().strain_percent()
 
   <div class="controls">
     children()

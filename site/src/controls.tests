@@ -50,6 +50,81 @@ test "the rope kinks when the strain bar fills, and letting go afterward does no
   expect tab.texts(css("li.sewn")) == ["×"] and tab.is_visible("12 strands left")
 }
 
+test "a whole rope kinks at five seconds, and still thrusts just short of that afterward" {
+  set_time_limit(2m)
+  tab = open_game()
+  hold_for(tab, 5000)
+  expect caption(tab)[0] == "Kinked!"
+  wait_for_next_needle()
+  thrust_after(tab, 4950)
+  expect caption(tab)[0].ends_with(" peeled off") and tab.count(css("li.sewn")) == 2
+}
+
+test "nine strands half fill the bar at 2.35 seconds, and still thrust at 4.65" {
+  set_time_limit(2m)
+  tab = open_game()
+  play_holds(tab, [2950, 3400])
+  expect caption(tab)[0] == "Needle 3 of 6: the trident"
+  tab.key_down("space")
+  wait(2350ms)
+  expect strain(tab) == "50"
+  wait(2300ms)
+  tab.key_up("space")
+  wait(500ms)
+  expect caption(tab)[0] == "2 passed, 7 peeled off"
+}
+
+test "nine strands kink at 4.7 seconds with the bar full, and all go on to the next needle" {
+  set_time_limit(2m)
+  tab = open_game()
+  play_holds(tab, [2950, 3400])
+  hold_for(tab, 4700)
+  expect caption(tab)[0] == "Kinked!" and strain(tab) == "100"
+  wait_for_next_needle()
+  expect caption(tab)[0] == "Needle 4 of 6: the serpent"
+  thrust_after(tab, 3800)
+  expect caption(tab)[0] == "All 9 strands are through!"
+}
+
+test "through a verdict, the bar measures the rope that set out, and then the six that are left" {
+  set_time_limit(2m)
+  (ms, headline) = each((4350, "4 passed, 2 peeled off"), (4400, "Kinked!"))
+  tab = open_game()
+  hold_for(tab, 4950)
+  expect strain(tab) == "99"
+  for pause in [400ms, 2550ms] {
+    wait(pause)
+    expect caption(tab)[0] == "6 passed, 6 peeled off" and strain(tab) == "92"
+  }
+
+  wait(50ms)
+  expect caption(tab)[0] == "Needle 2 of 6: the fish"
+  thrust_after(tab, ms)
+  expect caption(tab)[0] == headline
+}
+
+test "a lone strand kinks at 3.9 seconds, and a hold that's broken short of that costs nothing" {
+  set_time_limit(2m)
+  (ms, headline) = each((3850, "The last strand is through!"), (3900, "Kinked!"))
+  tab = open_game(seed: 4)
+  play_holds(tab, [400])
+  tab.focus("How to play")
+  tab.key_down("space")
+  wait(3850ms)
+  expect strain(tab) == "98"
+
+  // This leaves the window, for the browser's own controls.
+  tab.press("tab")
+  wait(1s)
+  tab.key_up("space")
+  expect caption(tab)[0] == "Needle 2 of 6: the crescent" and strain(tab) == "0"
+  expect tab.texts(css("li.sewn")) == ["1"]
+
+  tab.focus("Hold to twist")
+  thrust_after(tab, ms)
+  expect caption(tab)[0] == headline
+}
+
 test "a click costs nothing, and says to keep holding" {
   set_time_limit(2m)
   tab = open_game()

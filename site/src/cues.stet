@@ -1,6 +1,6 @@
 // Which sound goes with each moment of the game, and the notes that it's made of.
 import ./play { Play }
-import ./rope { latest_kink }
+import ./rope { full_strain }
 
 // A cue sounds once, when it takes the place of another. So the creaks are numbered.
 pub type Cue =
@@ -18,8 +18,10 @@ pub fn cue_of(game: Play) -> Cue {
     :slack(_) => :silence
 
     // The creaks come faster and faster, which warns of the kink.
-    :twisting(twist) =>
-      :creak(creak_count * twist * (twist + 2000) / (latest_kink * (latest_kink + 2000)))
+    :twisting(twist) => {
+      strain = game.strain_at(twist)
+      :creak(creak_count * strain * (strain + 2000) / (full_strain * (full_strain + 2000)))
+    }
     :flying(_) => :thrust
     :landed(_, threading) => :landing(threading.passed.size, threading.peeled.size)
     :kinked(_) => :kink

@@ -2,6 +2,7 @@
 import test_tabs { BrowserTab, TestColor, css, open_blank_tab, wait }
 import ./eye { Eye }
 import ./needle { Needle }
+import ./play { Play }
 import ./rope { Yarn }
 import ./smithy { Seed }
 import ./vector { Vector, at }
@@ -98,6 +99,19 @@ pub fn color_at(tab: BrowserTab, point: Vector) -> TestColor {
 pub fn needle_at(index: Int, seed: Seed = 7) -> Needle {
   yarns: List<Yarn> = List.filled_by(12, yarn => yarn)
   smithy.challenge(seed, index, yarns).needle
+}
+
+// A game that has had these holds, the last of which is still going on.
+pub fn game_holding(holds: [Int], seed: Seed = 7) -> Play {
+  var game = Play(seed)
+  for ms in holds {
+    game.release()
+    while game.phase is not :slack(_) { game.advance(10) }
+    game.press()
+    for _ in 0..ms / 10 { game.advance(10) }
+  }
+
+  game
 }
 
 // Whether a point of the rules' grid is in one of the eye's holes.

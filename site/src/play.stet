@@ -1,7 +1,7 @@
 // What the one button does, and what happens as time passes.
 import ./mending { Mending, Seam }
 import ./needle { Threading, leeway }
-import ./rope { Release, Twist, kink_twist, least_release }
+import ./rope { Release, Strain, Twist, full_strain, kink_twist, least_release }
 import ./smithy { Challenge, NeedleIndex, Seed }
 
 pub const flight_ms = 380
@@ -290,6 +290,14 @@ pub fn Play.twist(self) -> Twist {
     :kinked(_) => @kink_twist()
     :finished => 0
   }
+}
+
+// The strain that this twist puts on the rope on show.
+pub fn Play.strain_at(self, twist: Twist) -> Strain { twist * full_strain / @kink_twist() }
+
+// How full the strain bar is.
+pub fn Play.strain_percent(self) -> Int {
+  if @phase is :finished { 0 } else { @strain_at(@twist()) * 100 / full_strain }
 }
 
 // What each event does to a game, for claims that something else does the same.

@@ -333,3 +333,23 @@ test "an unsewn row opens its needle too, with a whole rope" {
   tab.click("Back to the patch")
   expect tab.texts(css(".summary p")) == ["Rope No. 6 scored 0 of 72."]
 }
+
+test "a rope that was thinned in a game is whole again in practice, and in the next game" {
+  set_time_limit(3m)
+  tab = open_link("/?rope=7")
+  play_holds(tab, [400, 400])
+  expect tab.is_visible("Rope No. 7 scored 2 of 72.")
+  tab.click(css(".summary li:nth-child(6) button"))
+  expect caption(tab)[0] == "Practice: the coral"
+  expect tab.texts(css(".gauge figcaption")) == ["Clean from 4.41 to 4.53 seconds"]
+  thrust_after(tab, 4950)
+  expect marks(tab) == ["Held 4.95 seconds: 0.48 seconds late"]
+  hold_for(tab, 5000)
+  expect caption(tab)[0] == "Kinked!" and counts(tab) == "2 0 0"
+
+  tab.click("Back to the patch")
+  tab.click("Same rope again")
+  expect tab.is_visible("12 strands left")
+  thrust_after(tab, 4950)
+  expect caption(tab)[0] == "6 passed, 6 peeled off"
+}

@@ -13,6 +13,10 @@ pub type Twist = Int where 0 <= it <= latest_kink
 // The twist at which a rope of this many strands kinks.
 pub fn kink_twist(strands: StrandCount) -> Twist { latest_kink - 100 * (strand_count - strands) }
 
+// How near a rope is to its own kink. For a whole rope, it's the same number as the twist.
+pub const full_strain = latest_kink
+pub type Strain = Int where 0 <= it <= full_strain
+
 // Anything less than this is a tap, which would only throw the whole rope away.
 pub const least_release = 300
 

@@ -1,7 +1,7 @@
 // How the giant feels about what's happening.
 import ../mending { perfect_score }
 import ../play { Play, verdict_ms }
-import ../rope { Twist, latest_kink }
+import ../rope { Strain, full_strain }
 import ./giant { Mood }
 import ./pen { eased, progress }
 
@@ -12,13 +12,14 @@ const startled = Mood { smile: -0.5, gape: 1.0, frown: -1.0, flush: 0.8 }
 
 pub fn mood_of(game: Play) -> Mood {
   match game.phase {
-    :slack(twist) | :twisting(twist) => straining(twist)
-    :flying(release) => straining(release)
+    :slack(twist) | :twisting(twist) => straining(game.strain_at(twist))
+    :flying(release) => straining(game.strain_at(release))
     :landed(challenge, threading) => {
       share = F64(threading.passed.size) / F64(challenge.needle.bundle.size)
-      reaction(game, straining(threading.release), mixed(dismayed, delighted, share * share))
+      before = straining(game.strain_at(threading.release))
+      reaction(game, before, mixed(dismayed, delighted, share * share))
     }
-    :kinked(_) => reaction(game, straining(latest_kink), startled)
+    :kinked(_) => reaction(game, straining(full_strain), startled)
     :finished => {
       share = F64(game.mending.score()) / F64(perfect_score)
       mixed(calm, mixed(dismayed, delighted, share), eased(progress(F64(game.phase_ms), 300, 900)))
@@ -26,10 +27,10 @@ pub fn mood_of(game: Play) -> Mood {
   }
 }
 
-fn straining(twist: Twist) -> Mood {
-  strain = F64(twist) / F64(latest_kink)
-  focused = Mood { squint: 0.9, frown: strain, smile: -0.4 * strain, flush: strain * strain }
-  mixed(calm, focused, eased(progress(F64(twist), 0, 500)))
+fn straining(strain: Strain) -> Mood {
+  share = F64(strain) / F64(full_strain)
+  focused = Mood { squint: 0.9, frown: share, smile: -0.4 * share, flush: share * share }
+  mixed(calm, focused, eased(progress(F64(strain), 0, 500)))
 }
 
 // A feeling comes over him quickly, and fades before the next needle.

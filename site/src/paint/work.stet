@@ -3,7 +3,7 @@ import browser
 import math { pi }
 import ../needle { landing }
 import ../play { Play, flight_ms, verdict_ms }
-import ../rope { Release, Strand, latest_kink }
+import ../rope { Release, Strand, full_strain }
 import ../smithy { Challenge }
 import ../vector { Vector, at, polar }
 import ./dyes { yarn_color }
@@ -146,7 +146,7 @@ fn pose_of(stage: Stage, game: Play) -> Pose {
   pose = Pose { grip: stage.grip + thrust, tips: stage.tips + thrust, twist: game.twist() }
   match game.phase {
     :twisting(twist) => {
-      danger = progress(F64(twist), F64(latest_kink) * 0.55, F64(latest_kink))
+      danger = progress(F64(game.strain_at(twist)), F64(full_strain) * 0.55, F64(full_strain))
       Pose { ..pose, shiver: danger * danger * (26.0 + 9.0 * (ms / 22.0).sin()) }
     }
     :kinked(_) => {
