@@ -53,8 +53,17 @@ kbd { border: 1px solid rgb(0 0 0 / 0.35); background: none; color: inherit; fon
   inset: var(--under-title);
   display: grid;
   gap: 0.35rem;
+  width: min-content;
   color: var(--faded);
   font-size: 0.9rem;
+}
+
+/* Where the kink's time doesn't fit beside the count, all of it goes on the next line. */
+.tally span { white-space: nowrap }
+
+/* In a small window, that line lies over the lighthouse or the giant's face. */
+@media (orientation: landscape) {
+  .tally p:has(span) { width: min-content; padding: 0.25rem 0.5rem; border-radius: 0.5rem; background: var(--plaque); line-height: 1.25 }
 }
 
 ol { display: flex; gap: 0.3rem; margin: 0; padding: 0; list-style: none }
@@ -88,8 +97,11 @@ li.empty-seam { background: var(--madder) }
 /* In the upright picture, the giant's hat is under the title. */
 @media (max-aspect-ratio: 1) {
   .controls { inset: auto 0 0.75rem }
-  .tally { position: static; grid-column: 1 / -1; display: flex; justify-content: space-between; align-items: center; font-size: 0.8rem }
+  .tally { position: static; grid-column: 1 / -1; display: flex; justify-content: space-between; align-items: center; width: auto; font-size: 0.8rem }
   li { width: 1.45rem; height: 1.45rem; font-size: 0.75rem }
+
+  /* Two lines take no more height than the seams, so the plaque doesn't jump as a strand is lost. */
+  .tally p { margin-block: -0.2rem; line-height: 1.1; text-align: right }
 }
 
 /* On a phone that's held sideways, the plaque has to leave the needle's eye clear. */
@@ -103,6 +115,13 @@ li.empty-seam { background: var(--madder) }
   [role=status] p { font-size: 0.78rem }
   button { min-height: 1.9rem; padding-block: 0 }
   li { width: 1.4rem; height: 1.4rem; font-size: 0.7rem }
+}
+
+/* The seams close up, to leave room beside them for the kink's time. */
+@media (max-aspect-ratio: 1) and (max-width: 359px) {
+  ol { gap: 0.1rem }
+  li { width: 1.4rem; height: 1.4rem }
+  .tally { font-size: 0.72rem }
 }
 
 /* These are the windows in which practice.css leaves the bench in the plaque. The rest then makes

@@ -71,6 +71,8 @@ pub view Controls(caption: words.Caption, children: view()) {
 
 // The seams so far, and the strands that are left for the rest.
 pub view Tally() {
+  live strands_left = session.visit.game.mending.survivors.size
+
   <div class="tally">
     <ol aria-label="Seams">
       for index in 0..needle_count {
@@ -90,6 +92,9 @@ pub view Tally() {
         }
       }
     </ol>
-    <p>"{words.strands(session.visit.game.mending.survivors.size)} left"</p>
+    <p>
+      "{words.strands(@strands_left)} left"
+      if words.kink_warning(@strands_left) is some(warning) { ", " <span>{warning}</span> }
+    </p>
   </div>
 }

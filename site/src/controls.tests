@@ -1,6 +1,6 @@
 import test_tabs { css, role, wait }
 import ./helpers {
-  caption, hold_for, open_game, play_holds, strain, thrust_after, wait_for_next_needle,
+  caption, hold_for, open_game, play_holds, strain, tally, thrust_after, wait_for_next_needle,
 }
 
 with test_tabs
@@ -25,11 +25,12 @@ test "a miss says how late or early it was, and only the survivors go on" {
   tab = open_game()
   thrust_after(tab, 3500)
   expect caption(tab) == ["8 passed, 4 peeled off", "You let go 0.56 seconds late."]
-  expect tab.is_visible("8 strands left")
+  expect tally(tab) == "8 strands left, kinks at 4.6 seconds"
   wait_for_next_needle()
   thrust_after(tab, 3100)
   expect caption(tab) == ["4 passed, 4 peeled off", "You let go 0.19 seconds early."]
-  expect tab.texts(css("li.sewn")) == ["8", "4"] and tab.is_visible("4 strands left")
+  expect tab.texts(css("li.sewn")) == ["8", "4"]
+  expect tally(tab) == "4 strands left, kinks at 4.2 seconds"
 }
 
 test "the rope kinks when the strain bar fills, and letting go afterward does nothing" {
@@ -54,7 +55,7 @@ test "a whole rope kinks at five seconds, and still thrusts just short of that a
   set_time_limit(2m)
   tab = open_game()
   hold_for(tab, 5000)
-  expect caption(tab)[0] == "Kinked!"
+  expect caption(tab)[0] == "Kinked!" and tally(tab) == "12 strands left"
   wait_for_next_needle()
   thrust_after(tab, 4950)
   expect caption(tab)[0].ends_with(" peeled off") and tab.count(css("li.sewn")) == 2
@@ -65,6 +66,7 @@ test "nine strands half fill the bar at 2.35 seconds, and still thrust at 4.65" 
   tab = open_game()
   play_holds(tab, [2950, 3400])
   expect caption(tab)[0] == "Needle 3 of 6: the trident"
+  expect tally(tab) == "9 strands left, kinks at 4.7 seconds"
   tab.key_down("space")
   wait(2350ms)
   expect strain(tab) == "50"
@@ -82,6 +84,7 @@ test "nine strands kink at 4.7 seconds with the bar full, and all go on to the n
   expect caption(tab)[0] == "Kinked!" and strain(tab) == "100"
   wait_for_next_needle()
   expect caption(tab)[0] == "Needle 4 of 6: the serpent"
+  expect tally(tab) == "9 strands left, kinks at 4.7 seconds"
   thrust_after(tab, 3800)
   expect caption(tab)[0] == "All 9 strands are through!"
 }
@@ -99,6 +102,7 @@ test "through a verdict, the bar measures the rope that set out, and then the si
 
   wait(50ms)
   expect caption(tab)[0] == "Needle 2 of 6: the fish"
+  expect tally(tab) == "6 strands left, kinks at 4.4 seconds"
   thrust_after(tab, ms)
   expect caption(tab)[0] == headline
 }
@@ -108,6 +112,7 @@ test "a lone strand kinks at 3.9 seconds, and a hold that's broken short of that
   (ms, headline) = each((3850, "The last strand is through!"), (3900, "Kinked!"))
   tab = open_game(seed: 4)
   play_holds(tab, [400])
+  expect tally(tab) == "1 strand left, kinks at 3.9 seconds"
   tab.focus("How to play")
   tab.key_down("space")
   wait(3850ms)
@@ -123,6 +128,19 @@ test "a lone strand kinks at 3.9 seconds, and a hold that's broken short of that
   tab.focus("Hold to twist")
   thrust_after(tab, ms)
   expect caption(tab)[0] == headline
+}
+
+test "the tally gives no time for a whole rope, all through a perfect game" {
+  set_time_limit(3m)
+  tab = open_game()
+  for ms in [2950, 3300, 3350, 3800, 4000, 4450] {
+    expect tally(tab) == "12 strands left"
+    thrust_after(tab, ms)
+    expect tally(tab) == "12 strands left"
+    wait_for_next_needle()
+  }
+
+  expect tab.is_visible("Rope No. 7 scored 72 of 72.")
 }
 
 test "a click costs nothing, and says to keep holding" {

@@ -144,6 +144,7 @@ pub fn thrust_after(tab: BrowserTab, ms: Int) {
 pub fn wait_for_next_needle() { wait(2600ms) }
 
 pub fn caption(tab: BrowserTab) -> List<Text> { tab.texts(css(".controls [role=status] > *")) }
+pub fn tally(tab: BrowserTab) -> Text { tab.texts(css(".tally p")).join("") }
 pub fn strain(tab: BrowserTab) -> Text { tab.attribute(css("progress"), "value") else "none" }
 
 // Plays a needle for each of these times.

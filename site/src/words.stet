@@ -4,6 +4,7 @@ import ./gauge { Band }
 import ./mending { Mending, Seam }
 import ./needle { Threading, Timing }
 import ./play { Play }
+import ./rope { StrandCount, kink_twist, strand_count }
 import ./smithy { Challenge, needle_count }
 import ./visit { Visit }
 
@@ -96,6 +97,12 @@ pub fn mark(timing: Timing, sweet_spot: Int) -> Text {
 fn seconds(ms: Int) -> Text { (F64(ms) / 1000.0).to_fixed(2) }
 
 pub fn strands(count: Int) -> Text { count.with_noun("strand", "strands") }
+
+// A whole rope needs no warning, and once the last strand has gone there's nothing to kink.
+pub fn kink_warning(strands_left: StrandCount) -> Text? {
+  if strands_left == strand_count or strands_left == 0 { return none }
+  "kinks at {(F64(kink_twist(strands_left)) / 1000.0).to_fixed(1)} seconds"
+}
 
 pub fn thickness(seam: Seam) -> Text {
   if seam.is_kinked { "kinked" } else { strands(seam.yarns.size) }

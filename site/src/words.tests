@@ -17,3 +17,10 @@ test "the verdict on a last strand says whether it passed" {
   expect outcome(last.thread(3000)) == "The last strand is through!"
   expect outcome(last.thread(2000)) == "0 passed, 1 peeled off"
 }
+
+test kink_warning {
+  12 => none
+  11 => "kinks at 4.9 seconds"
+  2  => "kinks at 4.0 seconds"
+  0  => none
+}

@@ -4,6 +4,7 @@ import ../helpers {
   windows_that_fail,
 }
 import ../needle { Needle }
+import ../smithy
 
 with test_tabs
 
@@ -91,6 +92,42 @@ test "the eye and the controls are wholly in sight, in windows of every shape" {
   expect windows_that_fail((width, height) => {
     shows_whole_eye(tab, needle, width, height) and is_uncut(tab, ".controls")
   }) == []
+}
+
+// Whether the tally's words take two lines at most, in the window and clear of all the others.
+fn has_room_for_the_tally(tab: BrowserTab) -> Bool {
+  (words, window) = (tab.bounding_box(css(".tally p")), tab.bounding_box(css("canvas")))
+  others = tab.bounding_boxes(css("h1, .toolbar, .tally li, .controls [role=status]"))
+  0.0 <= words.x <= window.width - words.width
+    and words.height < 3.0 * tab.bounding_box(css(".tally span")).height
+    and not others.any(other => other.overlaps(words))
+    and tab.bounding_boxes(css(".tally li")).all(seam => seam.width == seam.height)
+    and not tab.overflows_horizontally(css(".tally"))
+}
+
+// Eleven strands have the longest tally.
+test "the eye and a thin rope's tally are wholly in sight, in windows of every shape" {
+  set_time_limit(5m)
+  tab = open_game()
+  play_holds(tab, [3150])
+  wait(500ms)
+  expect tab.is_visible("11 strands left, kinks at 4.9 seconds")
+  yarns = needle_at(0).thread(3150).passed.map(strand => strand.yarn)
+  needle = smithy.challenge(7, 1, yarns).needle
+  expect windows_that_fail((width, height) => {
+    shows_whole_eye(tab, needle, width, height)
+      and is_uncut(tab, ".controls")
+      and has_room_for_the_tally(tab)
+  }) == []
+}
+
+test "on an upright phone, the plaque stays where it is as the tally gains the kink's time" {
+  set_time_limit(2m)
+  tab = open_game()
+  tab.resize(each(320, 360, 390), 640)
+  before = tab.bounding_box(css(".controls"))
+  play_holds(tab, [3150])
+  expect tab.bounding_box(css(".controls")) == before
 }
 
 // A perfect patch has the widest summary.

@@ -58,7 +58,7 @@ test "each eye of a thinned rope is drawn as the rules have it, on screens of ea
   var mending = Mending(4242)
   play_holds(tab, [3700])
   _ = mending.thrust(3700)
-  expect tab.is_visible("5 strands left")
+  expect tab.is_visible("5 strands left, kinks at 4.3 seconds")
 
   var lost_seat_points = 0
   for screen in [upright_phone, sideways_phone, laptop, desktop, upright_phone] {
