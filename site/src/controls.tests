@@ -7,7 +7,7 @@ with test_tabs
 
 // The sweet spots of rope 7 begin 2939, 3286 and 3335.
 
-const first_advice = "Hold to twist the rope. Let go when every chalk ring has a green tick."
+const first_advice = "Chalk rings appear as you twist. Let go when each has a green tick."
 
 test "a well-timed hold of Space threads the whole rope, and brings up the next needle" {
   set_time_limit(2m)

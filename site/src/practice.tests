@@ -107,7 +107,7 @@ test "a needle has its usual chalk until the switch rings all twelve, which chan
   expect caption(tab)[0] == "8 passed, 4 peeled off" and tab.is_checked("Full chalk")
 
   switch_to(tab, 4)
-  expect caption(tab)[1].ends_with("every chalk ring has a green tick.")
+  expect caption(tab)[1].ends_with("Let go when each has a green tick.")
   tab.press_in("Full chalk", "enter")
   expect not tab.is_checked("Full chalk") and rings_at(tab, 3, 3800) == 3
 }

@@ -63,7 +63,7 @@ fn game_caption(game: Play, challenge: Challenge, chalked: Int) -> Caption {
 
 fn advice(chalked: Int, strands_left: Int) -> Text {
   if chalked >= strands_left {
-    "Hold to twist the rope. Let go when every chalk ring has a green tick."
+    "Chalk rings appear as you twist. Let go when each has a green tick."
   } else if chalked > 0 {
     "The chalk is running out, and marks only {strands(chalked)}. Watch the spots too."
   } else {
