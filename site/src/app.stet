@@ -39,7 +39,9 @@ fn animate(canvas: HTMLCanvasElement) {
     fit(canvas, (size.x * sharpness).to_int_clamped(1), (size.y * sharpness).to_int_clamped(1))
     is_still = Window.matches_media("(prefers-reduced-motion: reduce)")
     shows_patch = session.visit.shown().phase is :finished
-    framing = stage.framing(size, page.rect(".controls, .summary"), shows_patch)
+    shows_bench = session.visit.bench is not none
+    plaque = page.rect(".controls, .summary")
+    framing = stage.framing(size, plaque, shows_patch, shows_bench: shows_bench)
     scene.draw(
       pen,
       session.visit,

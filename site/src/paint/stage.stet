@@ -7,6 +7,9 @@ pub const hoop_radius = 290.0
 // No eye reaches further than this from its middle.
 const eye_reach = 190.0
 
+// Half the thickness of the rope, where its strands are laid up together.
+const rope_reach = 36.0
+
 // The rope runs from `grip` to `tips`, and a thrust carries the middle of its tips to `eye`.
 pub data Stage {
   size: Vector,
@@ -61,11 +64,27 @@ pub data Framing { stage: Stage, scale: F64, corner: Vector }
 
 // The stage is as large as fits, and stands on the middle of the window's bottom edge. But if the
 // plaque of words would then hide any of the eye or the patch, the stage is raised clear of it.
-pub fn framing(window: Vector, plaque: Rect?, shows_patch: Bool) -> Framing {
+pub fn framing(
+  window: Vector,
+  plaque: Rect?,
+  shows_patch: Bool,
+  shows_bench: Bool = false,
+) -> Framing {
   // The style sheets change their layout at this same shape.
   stage = if window.x > window.y { wide } else { tall }
   scale = min(window.x / stage.size.x, window.y / stage.size.y)
   corner = at(stage.left_in(window, scale), window.y - stage.size.y * scale)
+
+  // In an upright window the bench lies over the rope, so the stage is raised to show that as far
+  // as the fist. The eye matters more, and so this isn't done where it would shrink by over a
+  // fifth.
+  if shows_bench and stage == tall and plaque is some(box) {
+    foot = stage.grip.y + rope_reach
+    if 0.8 * foot * scale <= box.y < corner.y + foot * scale {
+      return stage.raised(window, scale, foot, box)
+    }
+  }
+
   (middle, reach) = if shows_patch {
     (stage.patch, hoop_radius * stage.patch_scale)
   } else {
@@ -74,14 +93,18 @@ pub fn framing(window: Vector, plaque: Rect?, shows_patch: Bool) -> Framing {
 
   subject = square_around(corner + middle * scale, reach * scale)
   if plaque is some(box) and box.overlaps(subject) {
-    // It shrinks to keep its top in the window, though never so far that the game can't be played.
-    foot = middle.y + reach
-    smaller = (box.y / foot).clamp(scale / 2.0, scale)
-    raised = at(stage.left_in(window, smaller), box.y - foot * smaller)
-    return Framing { stage, scale: smaller, corner: raised }
+    return stage.raised(window, scale, middle.y + reach, box)
   }
 
   Framing { stage, scale, corner }
+}
+
+// Puts all of the stage that's above `foot` above the plaque. It shrinks to keep its top in the
+// window, though never so far that the game can't be played.
+fn Stage.raised(self, window: Vector, scale: F64, foot: F64, plaque: Rect) -> Framing {
+  smaller = (plaque.y / foot).clamp(scale / 2.0, scale)
+  corner = at(@left_in(window, smaller), plaque.y - foot * smaller)
+  Framing { stage: self, scale: smaller, corner }
 }
 
 fn Stage.left_in(self, window: Vector, scale: F64) -> F64 { (window.x - @size.x * scale) / 2.0 }

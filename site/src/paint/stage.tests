@@ -16,7 +16,9 @@ fn show_in(tab: BrowserTab, width: Int, height: Int, shows_patch: Bool) -> Place
   wait(50ms)
   box = tab.bounding_box(css(".controls, .summary"))
   plaque = Rect { x: box.x, y: box.y, width: box.width, height: box.height }
-  Framing { stage, scale, corner } = framing(at(F64(width), F64(height)), plaque, shows_patch)
+  shows_bench = tab.count(css(".bench")) == 1
+  Framing { stage, scale, corner } =
+    framing(at(F64(width), F64(height)), plaque, shows_patch, shows_bench: shows_bench)
   if shows_patch {
     Place { center: corner + stage.patch * scale, step: scale * stage.patch_scale }
   } else {
@@ -184,4 +186,28 @@ test "on a phone, the bench's buttons stay where they are as the caption changes
     thrust_after(tab, 400)
     expect tab.bounding_box("Show me") == before
   }
+}
+
+// The rows of a column that have rope in them, and not the giant's dark coat, down to the bench.
+fn rows_of_rope(tab: BrowserTab, x: F64) -> List<F64> {
+  bench_top = tab.bounding_box(css(".controls")).y
+  rows = List.filled_by(60, i => bench_top - 2.0 * F64(60 - i))
+  rows.filter(y => color_at(tab, at(x, y)).r > 100)
+}
+
+// Just past his fist, the laid rope is some 45 pixels from top to bottom.
+test "on a tall phone, the strands join above the bench, whether slack or twisted" {
+  set_time_limit(2m)
+  tab = open_link("/?rope=7&practice=6")
+  if each(false, true) { tab.key_down("space") }
+  wait(4400ms)
+  _ = show_in(tab, 390, 844, false)
+  rows = rows_of_rope(tab, 64)
+  expect rows.size >= 12 and rows[rows.size - 1] - rows[0] <= 50.0
+  expect rows[rows.size - 1] < tab.bounding_box(css(".controls")).y - 4.0
+}
+
+test "on a short phone, the eye isn't shrunk to show the rope above the bench" {
+  (window, plaque) = (at(360, 640), Rect { x: 12, y: 370, width: 336, height: 258 })
+  expect framing(window, plaque, false, shows_bench: true) == framing(window, plaque, false)
 }
