@@ -28,6 +28,8 @@ pub type Mending {
   claim (@next is none) == (@first_needle + @seams.size == needle_count or @survivors.is_empty())
   // The next eye is shaped for just the strands that are left.
   claim if @next is some(next) { next.needle.bundle.map(strand => strand.yarn) == @survivors }
+  // They can be twisted to its sweet spot, and 30 ms beyond, before they kink.
+  claim if @next is some(next) { next.needle.sweet_spot + 30 < 5000 - 100 * @peeled_count }
   // It depends on nothing but those strands, the rope's number and how many needles came before.
   claim identical(@next, next_challenge(@seed, @first_needle + @seams.size, @survivors))
   // No seam is thicker than the whole rope.

@@ -64,6 +64,8 @@ spec fn shows_what_was_sewn(phase: Phase, mending: Mending) -> Bool {
   match phase {
     :landed(challenge, threading) => {
       identical(threading, challenge.needle.thread(threading.release))
+        and challenge.needle.bundle.size <= 12
+        and threading.release < kink_twist(challenge.needle.bundle.size)
         and mending.survivors == threading.passed.map(strand => strand.yarn)
         and mending.seams.last() == Seam {
           motif: challenge.motif,
@@ -71,8 +73,10 @@ spec fn shows_what_was_sewn(phase: Phase, mending: Mending) -> Bool {
           timing: challenge.needle.timing(threading),
         }
     }
-    :kinked(challenge) => mending.seams.last()
-      == Seam { motif: challenge.motif, yarns: [], is_kinked: true }
+    :kinked(challenge) => {
+      challenge.needle.bundle.size == mending.survivors.size
+        and mending.seams.last() == Seam { motif: challenge.motif, yarns: [], is_kinked: true }
+    }
     else => true
   }
 }
@@ -226,6 +230,8 @@ fn Play.throw_kink(edit self) {
 }
 
 fn Play.land(edit self, release: Release) {
+  proved require release < kink_twist(@mending.survivors.size)
+
   challenge = @mending.next else panic("there's no needle")
   @phase = :landed(challenge, @mending.thrust(release))
   @phase_ms = 0
@@ -297,6 +303,12 @@ pub fn Play.strain_at(self, twist: Twist) -> Strain { twist * full_strain / @kin
 
 // How full the strain bar is.
 pub fn Play.strain_percent(self) -> Int {
+  // It measures the strands that are in hand, or those that set out. It's full just at a kink.
+  spec peeled = @mending.peeled_count
+    - if @phase is :landed(_, threading) { threading.peeled.size } else { 0 }
+  claim result == @twist() * 100 / (5000 - 100 * peeled)
+  claim (result == 100) == (@phase is :kinked(_)) and 0 <= result <= 100
+
   if @phase is :finished { 0 } else { @strain_at(@twist()) * 100 / full_strain }
 }
 

@@ -32,6 +32,7 @@ pub data Challenge { motif: Motif, needle: Needle, chalked: Int }
 pub fn challenge(seed: Seed, index: Int, yarns: [Yarn]) -> Challenge {
   require 0 <= index < needle_count and yarns.size <= rope.strand_count
   claim result.needle.bundle.map(strand => strand.yarn) == yarns
+  claim result.needle.sweet_spot + leeway < kink_twist(yarns.size)
 
   level = levels[index]
   var rng = random.stream(seed, index)
@@ -47,6 +48,9 @@ pub fn challenge(seed: Seed, index: Int, yarns: [Yarn]) -> Challenge {
 // A thin rope may kink too soon for a whole rope's sweet spot. That then comes as much sooner as
 // the kink does, which leaves the player as long between the two as a whole rope has.
 fn within_reach(sweet_spot: SweetSpot, strands: StrandCount) -> SweetSpot {
+  claim result + leeway < kink_twist(strands)
+  claim if strands == 12 or sweet_spot + 30 < 3800 + 100 * strands { result == sweet_spot }
+
   kink = kink_twist(strands)
   if sweet_spot + leeway < kink { sweet_spot } else { sweet_spot - (latest_kink - kink) }
 }
