@@ -11,6 +11,10 @@ It's written in Stet, whose pages are experimental. It has been tried only in Ch
     stet test           # runs the tests, of which the page's need Chromium
     stet release        # writes the site to site/dist
 
+## An open question
+
+Should a thin rope always have more time after its sweet spot? A whole rope has at least 0.3 seconds before it kinks. A thin rope's needle is only changed if it has to be, so one that just fits may leave as little as 31 ms.
+
 ## The kink
 
 A rope of twelve strands kinks after five seconds of twisting, and a tenth of a second sooner for each strand that has peeled off. So nine strands kink at 4.7 seconds, and a lone one at 3.9. A kink costs the seam and no strands, so it doesn't bring the next one any sooner.
@@ -34,7 +38,7 @@ Each row of the summary says how its release went, and opens practice of that ne
 ## What the owner has settled
 
 - **A shared rope has to keep three things:** its motifs in their order, the needles that a whole rope meets, and the same score for the same holds.
-- **A needle may be impossible to miss.** A strand that's near the rope's axis hardly moves, so about one eye in fifty takes a lone strand at every twist.
+- **A needle may be impossible to miss.** A strand that's near the rope's axis hardly moves, so about one eye in forty takes a lone strand at every twist.
 - **A slow device plays in slow motion.** At 10 frames a second a whole rope takes ten seconds to kink, and the score counts as any other does.
 - **A reload keeps no game, and no practice counts.**
 
@@ -46,11 +50,12 @@ These hold for every rope, and for any order of presses, releases, interruptions
 
 - **A strand passes if its whole tip lies inside the eye on arrival, and otherwise peels off.** Tips and holes are discs on a grid whose step is about a pixel. Every point of the tip has to be in the open, measured to a 1024th of a step.
 - **Passed and peeled strands add up to the number that set out,** at each needle. Over a whole patch, those left and those peeled make twelve.
-- **Each eye admits the whole remaining bundle at a reachable twist.** A release within 30 ms of the eye's sweet spot loses no strand, and all of that span comes before the kink. No frame, however slow, carries the twist over it.
+- **Each eye admits the whole remaining bundle at a reachable twist.** A release within 30 ms of the eye's sweet spot loses no strand, and all of that span comes before that bundle's own kink, however thin it is. No frame, however slow, carries the twist over it.
 - **The survivors, and no others, sew the seam and meet the next needle.** A strand that has peeled off never comes back. The work ends after six needles, or when no strand is left.
 - **A thrust is judged exactly once, at the twist where it was let go,** against the needle that it was aimed at. Nothing that's done to the button in flight changes, hurries or cancels it.
 - **The verdict on show is the one that went into the patch.** The patch gains one seam as a landing or a kink comes up, and doesn't change at any other time. Earlier seams stay as they were.
-- **A hold kinks at five seconds and no sooner,** which costs the seam and no strands. Letting go in under 0.3 seconds thrusts nothing, and nor does an interrupted hold. Letting go at any other time before the kink thrusts the rope.
+- **A hold kinks at five seconds less a tenth for each strand that has peeled off,** neither sooner nor later, which costs the seam and no strands. Letting go in under 0.3 seconds thrusts nothing, and nor does an interrupted hold. Letting go at any other time before the kink thrusts the rope.
+- **The strain bar's value is the twist as a share of the rope's own kink,** and is 100 percent just when the rope has kinked. Through a flight and its verdict, that's the rope that set out.
 - **The score is a point for each strand that passed each needle.** It runs from 0 to 72, and 72 takes six seams of twelve strands.
 
 In practice, they hold for any order of switches, "Show me" and changes of chalk as well.
@@ -65,7 +70,7 @@ In practice, they hold for any order of switches, "Show me" and changes of chalk
 ### Where the proofs stop
 
 - They take two formulas as given: where a tip is at each twist, and how far the rope unwinds.
-- Time moves on only as a frame is drawn, and by 50 ms at most. So a hold is counted in whole frames, and may be out by one. Below 20 frames a second the whole game slows down, and five seconds takes longer. In a game, a hold that's begun during a verdict counts from when the next needle comes up.
+- Time moves on only as a frame is drawn, and by 50 ms at most. So a hold is counted in whole frames, and may be out by one. Below 20 frames a second the whole game slows down, and a kink takes longer to come. In a game, a hold that's begun during a verdict counts from when the next needle comes up.
 - They begin once a key or a finger has become a press or a release, and end at the game's state. They say nothing of a call that panics.
 - The best score is written from one place, which the compiler checks. That this place passes on just the score that a frame gave is only tested.
 - A few claims go on into the drawing, and rely on Stet's experimental model of a page. The routine that draws a thread beyond the eye is given only strands that passed, and is called as many times as there are of those. Only a peeled strand is given the motion of falling away. The patch is told to write the real score, and each side is given its own seam's count and stitches. What those routines then put on the canvas is only tested.
@@ -73,18 +78,21 @@ In practice, they hold for any order of switches, "Show me" and changes of chalk
 ### Only tested
 
 - Those two formulas, and that making a rope's needles doesn't panic.
+- That a whole rope meets the needles that it always did, which is checked for a few ropes, and that a thinned one meets the same motifs. That a sweet spot moves only when it has to, and how far.
+- That the creaks, the giant's face and the rope's shiver keep pace with the strain bar, and that the page shows the bar's value.
 - That no eye for a whole rope is so wide that timing doesn't matter. One for a thinned rope can be.
 - That a passing tip is clear of the steel when it's measured another way, in floating point, to within a quarter of a step.
 - That keys, mice and fingers work the button, that a second finger doesn't, that a mouse can let go while its other button is down, and that leaving the window, hiding the tab, a canceled touch or the instructions break a hold.
 - That a link opens the right needle and the address follows practice, that the summary's rows open it by pointer and keyboard, that the bench's buttons work and don't twist the rope, and that a key's repeats don't end a verdict.
 - That a whole rope's band fits on the gauge, and where the band and the marks are drawn.
-- That the kink comes at five seconds on the page's clock, at 20, 60 and 144 frames a second.
+- That a whole rope kinks at five seconds on the page's clock, at 20, 60 and 144 frames a second, and a thin one at its own time, at 20.
 - What's on the canvas, which is read back from its pixels for a few ropes:
   - the eye of a whole rope on a desktop, and those of a thinned rope on a desktop, a laptop and a phone held either way, at pixel densities from 1 to 3;
   - the rings, the crosses, the patch's score and the count beside each seam, on a desktop and an upright phone;
   - the rings' ticks, the chalk in practice, the spots in "Show me" and the moon's dark side, on a desktop;
+  - that the strands join above the bench, on a 390 by 844 phone;
   - the stitches, which strands run through the eye and which fall away, and a sample of the spots and tips, on a desktop.
-- That no words or buttons lie over the eye or the patch, and that the controls, the bench, the summary and the instructions aren't cut off at the top or the sides, in 80 windows from 320 by 320 to 1600 by 970. No two parts of the bench overlap in those.
+- That no words or buttons lie over the eye or the patch, and that the controls, the bench, the summary and the instructions aren't cut off at the top or the sides, in 80 windows from 320 by 320 to 1600 by 970. No two parts of the bench overlap in those, and the longest tally fits.
 - That on a few phones the tally is clear of the giant's hat, and the "Copied" message of the summary.
 - That muting, in this tab or another, tells the speaker to stop, and that it's sent no more notes.
 - The captions, the tally, the counts, the summary and the best score, which are read back from the page.
@@ -101,6 +109,7 @@ The rest of the rope, the giant and the harbor were only looked at, as were the 
 - Each hold starts from no twist, even if the rope is still unwinding from the last one.
 - The rope frays afresh for each needle. An eye is one of twelve motifs, with a seat drilled for each strand that's left.
 - In a window so small that the words would hide some of the eye or the patch, the picture rises and shrinks to clear them.
+- In an upright window, practice also raises the picture to show the rope as far as the giant's fist, unless that would shrink the eye by over a fifth. So on a short phone the bench still hides most of the rope.
 - In practice, Space twists the rope wherever the focus is, as it does in a game. Enter works the bench's buttons and its switch, and the arrow keys go from needle to needle.
 - The choice of chalk holds for all six needles, until you leave practice. Choosing the needle that's already up counts as a switch.
 - In "Show me", the spots are drawn at full strength and over any chalk. A press once the giant has let go is treated as in any flight or verdict.
