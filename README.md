@@ -50,18 +50,18 @@ These hold for every rope, and for any order of presses, releases, interruptions
 
 - **A strand passes if its whole tip lies inside the eye on arrival, and otherwise peels off.** Tips and holes are discs on a grid whose step is about a pixel. Every point of the tip has to be in the open, measured to a 1024th of a step.
 - **Passed and peeled strands add up to the number that set out,** at each needle. Over a whole patch, those left and those peeled make twelve.
-- **Each eye admits the whole remaining bundle at a reachable twist.** A release within 30 ms of the eye's sweet spot loses no strand, and all of that span comes before that bundle's own kink, however thin it is. No frame, however slow, carries the twist over it.
+- **Each eye admits the whole remaining bundle at a reachable twist.** Each eye is shaped for one length of hold, its sweet spot, and letting go within 30 ms of that loses no strand. However thin the rope, it doesn't kink until that span is over, and no slow frame skips the span.
 - **The survivors, and no others, sew the seam and meet the next needle.** A strand that has peeled off never comes back. The work ends after six needles, or when no strand is left.
 - **A thrust is judged exactly once, at the twist where it was let go,** against the needle that it was aimed at. Nothing that's done to the button in flight changes, hurries or cancels it.
 - **The verdict on show is the one that went into the patch.** The patch gains one seam as a landing or a kink comes up, and doesn't change at any other time. Earlier seams stay as they were.
 - **A hold kinks at five seconds less a tenth for each strand that has peeled off,** neither sooner nor later, which costs the seam and no strands. Letting go in under 0.3 seconds thrusts nothing, and nor does an interrupted hold. Letting go at any other time before the kink thrusts the rope.
-- **The strain bar's value is the twist as a share of the rope's own kink,** and is 100 percent just when the rope has kinked. Through a flight and its verdict, that's the rope that set out.
+- **The strain bar's value is the twist as a share of the rope's own kink,** and is 100 percent at a kink and at no other time. Through a flight and its verdict, it measures the rope that set out. How far it falls once you let go is only tested.
 - **The score is a point for each strand that passed each needle.** It runs from 0 to 72, and 72 takes six seams of twelve strands.
 
-In practice, they hold for any order of switches, "Show me" and changes of chalk as well.
+These hold at the practice bench, for any order of switches, "Show me" and changes of chalk as well.
 
 - **A try gets exactly the verdict that a whole rope would get in the game,** at that needle and release, whatever the chalk. Holds, taps, interruptions, flights and kinks are the game's own, except that a press ends a verdict and the same needle comes back.
-- **Every release inside the band passes all twelve strands.** The band takes in the sweet spot, and a release one millisecond outside it loses a strand.
+- **Every release inside the band passes all twelve strands.** The band takes in the sweet spot, and a release one millisecond outside it loses a strand. The times under the gauge are rounded, so a hold of just the time that's printed can be up to 5 ms outside the band.
 - **Nothing done in practice changes the game's patch or its score,** and a frame of practice gives no score to record. Practice opens only over a finished game, or one that hasn't begun.
 - **A needle's counts and marks change once for each of your landings or kinks there,** as "Practice" says, and at no other time while the bench is open.
 - **The giant stops at exactly the sweet spot, lets go a second later and passes all twelve,** and that's never counted.
@@ -69,11 +69,11 @@ In practice, they hold for any order of switches, "Show me" and changes of chalk
 
 ### Where the proofs stop
 
-- They take two formulas as given: where a tip is at each twist, and how far the rope unwinds.
-- Time moves on only as a frame is drawn, and by 50 ms at most. So a hold is counted in whole frames, and may be out by one. Below 20 frames a second the whole game slows down, and a kink takes longer to come. In a game, a hold that's begun during a verdict counts from when the next needle comes up.
-- They begin once a key or a finger has become a press or a release, and end at the game's state. They say nothing of a call that panics.
-- The best score is written from one place, which the compiler checks. That this place passes on just the score that a frame gave is only tested.
-- A few claims go on into the drawing, and rely on Stet's experimental model of a page. The routine that draws a thread beyond the eye is given only strands that passed, and is called as many times as there are of those. Only a peeled strand is given the motion of falling away. The patch is told to write the real score, and each side is given its own seam's count and stitches. What those routines then put on the canvas is only tested.
+- **They take two formulas as given:** where a tip is at each twist, and how far the rope unwinds.
+- **Their times are the game's own.** Its clock moves only as a frame is drawn, and by 50 ms at most. So a hold may be out by a frame, and two holds of the same real length can get different verdicts. Below 20 frames a second the whole game slows down. In a game, a hold that's begun during a flight or a verdict counts from when the next needle comes up.
+- **They cover the rules, and not the page around them.** It's only tested that your keys, fingers and clicks reach the game or the bench as they should, and that the page shows what the rules decided. The proofs say nothing of a call that panics.
+- **The best score is only tested,** beyond the rule above that practice gives no score to record. The compiler checks that scores are recorded from one place, but not what's saved.
+- **A few go on into the drawing,** and rely on Stet's experimental model of a page. Only strands that passed are drawn through the eye, and only peeled ones fall away. The patch is given the real score, and each side its own seam's count and stitches. That's what the drawing code is told to draw, and what then shows on the canvas is only tested.
 
 ### Only tested
 
