@@ -101,6 +101,11 @@ class Tab {
     return this.send("Emulation.setDeviceMetricsOverride", metrics)
   }
 
+  async zoom(pageScaleFactor) {
+    await this.send("Emulation.setPageScaleFactor", { pageScaleFactor })
+    await this.settle()
+  }
+
   texts(selector) {
     return this.run((all) => [...document.querySelectorAll(all)].map((it) => it.textContent), selector)
   }
