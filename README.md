@@ -9,6 +9,7 @@ It's written in Stet, whose pages are experimental. It has been tried only in Ch
     stet run --watch    # serves it at http://127.0.0.1:8080, and needs Node 22.15 or later
     stet prove          # proves the claims
     stet test           # runs the tests, of which the page's need Chromium
+    stet test --scripts # also plays the built page in Chromium, by the scripts in test/
     stet release        # writes the site to site/dist
 
 ## An open question
@@ -34,6 +35,10 @@ Each row of the summary says how its release went, and opens practice of that ne
 - **Show me** has the giant twist to the sweet spot, hold still for a second and thrust, which isn't a try. Until he lets go, a press takes over from no twist, and an interruption ends it.
 - **Each needle keeps its counts and marks** until you leave practice. Switching needles, leaving or "Show me" breaks a hold, and does nothing during a flight.
 - **Leaving** goes back to your finished patch, or starts a game on the rope if you came by a link. Nothing done in practice changes a patch, its score or the best score.
+
+## Seeing it
+
+- **Zooming.** The summary and the instructions can be zoomed by a pinch, and the zoom lasts into a game or practice. The caption then says so, and fingers only move and zoom the page until it's back at normal size, so getting there costs nothing. Keys and the mouse still twist the rope while the whole strain bar is in sight, and a zoom that hides any of it breaks their hold. At normal size, a pinch on the picture is a hold.
 
 ## What the owner has settled
 
@@ -83,6 +88,7 @@ These hold at the practice bench, for any order of switches, "Show me" and chang
 - That no eye for a whole rope is so wide that timing doesn't matter. One for a thinned rope can be.
 - That a passing tip is clear of the steel when it's measured another way, in floating point, to within a quarter of a step.
 - That keys, mice and fingers work the button, that a second finger doesn't, that a mouse can let go while its other button is down, and that leaving the window, hiding the tab, a canceled touch or the instructions break a hold.
+- That a pinch undoes a zoom at no cost, in a game and in practice, and that no rope twists while a zoom hides the strain bar. The pinches are Chromium's emulation, and no real phone was tried.
 - That a link opens the right needle and the address follows practice, that the summary's rows open it by pointer and keyboard, that the bench's buttons work and don't twist the rope, and that a key's repeats don't end a verdict.
 - That a whole rope's band fits on the gauge, and where the band and the marks are drawn.
 - That a whole rope kinks at five seconds on the page's clock, at 20, 60 and 144 frames a second, and a thin one at its own time, at 20.
@@ -121,7 +127,7 @@ The rest of the rope, the giant and the harbor were only looked at, as were the 
 It's all in site/src.
 
 - **The rules** have no vars or views: disc, eye, rope, needle, motif, smithy, mending, play, gauge, tries, bench and visit, each building on those before it. words and cues turn a game into text and notes.
-- **The state** is in session, records and sound. web_audio is the speaker, which the tests of sound replace.
+- **The state** is in session, records, sound and zoom. web_audio is the speaker, which the tests of sound replace.
 - **The views** are app, controls, practice, summary and toolbar, and paint/ draws the canvas.
 
-The page uses Stet's look, icons, dialog, tabs, toasts and tooltips. It leaves out widgets/shortcuts, which runs a command when a key goes down, because the game's one key is held and let go. It leaves out extra/data_table because the six seams are a short list in a fixed order, with nothing to sort or filter.
+The page uses Stet's look, icons, dialog, tabs, toasts and tooltips. It leaves out widgets/shortcuts, which runs a command when a key goes down, because the game's one key is held and let go. It leaves out extra/zoomable, since the zoom that has to be undone is the browser's own. It leaves out extra/data_table because the six seams are a short list in a fixed order, with nothing to sort or filter.

@@ -29,6 +29,9 @@ main { color: var(--cream); background: none }
   -webkit-tap-highlight-color: transparent;
 }
 
+/* The browser gets the fingers back, so that a pinch can undo the zoom. */
+.scene.zoomed { touch-action: auto }
+
 /* A press on the title falls through to the picture. */
 h1 {
   position: fixed;

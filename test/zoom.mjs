@@ -51,6 +51,7 @@ for (const [way, button] of [["a game", sameRopeAgain], ["practice", ".seam"]]) 
   test(`after a zoomed summary, one pinch brings ${way} back to normal size`, async (t) => {
     const tab = await openZoomedSummary(t)
     await tab.choose(button)
+    assert.deepEqual(await tab.texts(".controls h2 + p"), ["You’re zoomed in. Pinch to see the whole picture."])
     await pinch(tab, 300, 300, 60)
     await assertNormalAtNoCost(tab)
     await tab.touch("touchStart", [1, 195, 300])
@@ -105,7 +106,9 @@ for (const query of ["?rope=7", "?rope=7&practice=1"]) {
         await t.test(`from ${scale} times, at a height of ${y}, ${name}`, async () => {
           await tab.zoom(scale)
           await grope(tab, y)
-          await pinch(tab, y, 300, 60)
+
+          // One such pinch about halves the size.
+          for (let left = scale; left > 1; left /= 2) await pinch(tab, y, 300, 60)
           await assertNormalAtNoCost(tab)
         })
       }

@@ -16,6 +16,7 @@ import ./toolbar
 import ./vector { at }
 import ./web_audio { WebAudio }
 import ./words
+import ./zoom
 
 // With this base, the built page works in any folder of a site.
 const config = site.Config { base: "./" }
@@ -69,7 +70,7 @@ view Page() {
     on.keyup={controls.release_key(event)}
   >
     <h1>"The Giant’s Needle"</h1>
-    <controls.HoldArea class="scene">
+    <controls.HoldArea class="scene" class.zoomed={zoom.is_zoomed}>
       <canvas
         role="img"
         aria-label={

@@ -43,7 +43,7 @@ progress::-webkit-progress-value {
 }
 progress::-moz-progress-bar { background: var(--fill) }
 
-button { min-height: 2.7rem; font-weight: 700; touch-action: none }
+button { min-height: 2.7rem; font-weight: 700 }
 button.held { translate: 0 2px; filter: brightness(0.85) }
 
 kbd { border: 1px solid rgb(0 0 0 / 0.35); background: none; color: inherit; font-size: 0.7rem }

@@ -2,6 +2,7 @@
 import ./session
 import ./smithy { needle_count }
 import ./words
+import ./zoom
 
 pub fn press_key(event: KeyEvent) {
   event.prevent_default()
@@ -50,7 +51,13 @@ pub view Controls(caption: words.Caption, children: view()) {
     children()
     <div role="status">
       <h2>{caption.headline}</h2>
-      <p>{caption.detail}</p>
+      <p>
+        if zoom.is_zoomed and not session.visit.shown().shows_verdict() {
+          "You’re zoomed in. Pinch to see the whole picture."
+        } else {
+          {caption.detail}
+        }
+      </p>
     </div>
     <div class="strain" class.high={@strain >= 80}>
       <span aria-hidden="true">"Strain"</span>

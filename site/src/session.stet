@@ -5,6 +5,7 @@ import ./records
 import ./smithy { NeedleIndex, Seed }
 import ./sound
 import ./visit { Visit }
+import ./zoom
 
 pub type Holder = key(Text) | finger(Int) | mouse
 
@@ -75,7 +76,14 @@ fn drop_holder() {
   if not @visit.has_try_in_flight() { @holder = none }
 }
 
+// On a zoomed page, fingers are for getting back to normal size. Nor does anything else twist a
+// rope whose kink couldn't be seen coming.
+fn may_hold(by: Holder) -> Bool {
+  if by is :finger(_) { not zoom.is_zoomed } else { not zoom.hides("progress") }
+}
+
 pub fn press(take by: Holder) {
+  if not may_hold(by) { return }
   if @holder is some(other) and other != by { return }
   @holder = by
   @visit.press()
@@ -108,6 +116,12 @@ task let_go_on_leaving {
     await Window.wait_for(["blur", "visibilitychange"])
     interrupt()
   }
+}
+
+task let_go_on_zooming {
+  restart on zoom.close_up
+
+  if @holder is some(by) and not may_hold(by) { interrupt() }
 }
 
 live cue = cues.cue_of(@visit.shown())
