@@ -64,9 +64,14 @@ function takeOverFrames() {
   window.isWaitingForFrame = () => waiting.length > 0
   window.realFrame = () => new Promise((resolve) => realFrame(resolve))
   window.runFrames = async (count) => {
-    for (let i = 0; i < count; i++) {
-      // This throws away what the last frame painted, which would be slow to draw in software.
-      document.querySelector("canvas").getContext("2d").reset()
+    // Painting is slow in software, so it's left out of all but the last frame.
+    const pen = document.querySelector("canvas").getContext("2d")
+    for (let left = count; left > 0; left--) {
+      for (const name of ["fill", "fillRect", "stroke", "clip"]) {
+        if (left > 1) pen[name] = () => {}
+        else delete pen[name]
+      }
+
       now += 50
       for (const callback of waiting.splice(0)) callback(now)
       await scheduler.yield()
@@ -114,6 +119,25 @@ class Tab {
     return this.run((one) => document.querySelector(one).getBoundingClientRect().toJSON(), selector)
   }
 
+  // What's on the screen in a box, as rows of luminances from 0 to 1. Unlike a canvas's own pixels,
+  // these have all that's drawn over them.
+  async luminances({ x, y, width, height }) {
+    const clip = { x: Math.round(x), y: Math.round(y), width: Math.round(width), height: Math.round(height), scale: 1 }
+    const { data } = await this.send("Page.captureScreenshot", { clip })
+    return this.run(async (png) => {
+      const picture = await createImageBitmap(new Blob([Uint8Array.from(atob(png), (c) => c.charCodeAt(0))]))
+      const pen = new OffscreenCanvas(picture.width, picture.height).getContext("2d")
+      pen.drawImage(picture, 0, 0)
+      const linear = (byte) => (byte <= 10 ? byte / 3295 : ((byte / 255 + 0.055) / 1.055) ** 2.4)
+      return Array.from({ length: picture.height }, (_, row) => {
+        const bytes = [...pen.getImageData(0, row, picture.width, 1).data].map(linear)
+        return Array.from({ length: picture.width }, (_, i) => {
+          return 0.2126 * bytes[4 * i] + 0.7152 * bytes[4 * i + 1] + 0.0722 * bytes[4 * i + 2]
+        })
+      })
+    }, data)
+  }
+
   scale() { return this.run(() => visualViewport.scale) }
   strain() { return this.run(() => document.querySelector("progress").value) }
 
@@ -153,7 +177,7 @@ class Tab {
 }
 
 // Opens the page in a browser context of its own, until the test ends.
-export async function open(test, query, { width, height, hasTouch = false }) {
+export async function open(test, query, { width, height, hasTouch = false, forcedTheme }) {
   const { browserContextId } = await send("Target.createBrowserContext")
   test.after(() => send("Target.disposeBrowserContext", { browserContextId }))
   const { targetId } = await send("Target.createTarget", { url: "about:blank", browserContextId })
@@ -163,6 +187,11 @@ export async function open(test, query, { width, height, hasTouch = false }) {
   await tab.send("Page.addScriptToEvaluateOnNewDocument", { source: `(${takeOverFrames})()` })
   await tab.send("Emulation.setFocusEmulationEnabled", { enabled: true })
   if (hasTouch) await tab.send("Emulation.setTouchEmulationEnabled", { enabled: true, maxTouchPoints: 5 })
+  if (forcedTheme) {
+    const features = [{ name: "forced-colors", value: "active" }, { name: "prefers-color-scheme", value: forcedTheme }]
+    await tab.send("Emulation.setEmulatedMedia", { features })
+  }
+
   await tab.resize(width, height)
   await tab.send("Page.navigate", { url: `http://127.0.0.1:${server.address().port}/${query}` })
   while (!(await tab.run(() => window.isWaitingForFrame?.() && !!document.querySelector("canvas")))) {
