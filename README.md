@@ -39,6 +39,7 @@ Each row of the summary says how its release went, and opens practice of that ne
 ## Seeing it
 
 - **Zooming.** The summary and the instructions can be zoomed by a pinch, and the zoom lasts into a game or practice. The caption then says so, and fingers only move and zoom the page until it's back at normal size, so getting there costs nothing. Keys and the mouse still twist the rope while the whole strain bar is in sight, and a zoom that hides any of it breaks their hold. At normal size, a pinch on the picture is a hold.
+- **A high-contrast theme** gives its colors to the strain bar, the gauge, the tally and the buttons. The picture keeps its own.
 
 ## What the owner has settled
 
@@ -89,6 +90,7 @@ These hold at the practice bench, for any order of switches, "Show me" and chang
 - That a passing tip is clear of the steel when it's measured another way, in floating point, to within a quarter of a step.
 - That keys, mice and fingers work the button, that a second finger doesn't, that a mouse can let go while its other button is down, and that leaving the window, hiding the tab, a canceled touch or the instructions break a hold.
 - That a pinch undoes a zoom at no cost, in a game and in practice, and that no rope twists while a zoom hides the strain bar. The pinches are Chromium's emulation, and no real phone was tried.
+- That with forced colors, dark or light, the screen's pixels show how full the strain bar is, the gauge's band and marks, the current seam and needle, and every icon in a game, the summary and practice.
 - That a link opens the right needle and the address follows practice, that the summary's rows open it by pointer and keyboard, that the bench's buttons work and don't twist the rope, and that a key's repeats don't end a verdict.
 - That a whole rope's band fits on the gauge, and where the band and the marks are drawn.
 - That a whole rope kinks at five seconds on the page's clock, at 20, 60 and 144 frames a second, and a thin one at its own time, at 20.
@@ -107,7 +109,7 @@ The tests read the patch's numbers by the shapes of Liberation Serif's digits, a
 
 ### Neither
 
-The rest of the rope, the giant and the harbor were only looked at, as were the strain bar's fill and the shapes of the gauge's marks. The notes of the sounds are tested, but nobody has listened to them, and no test hears what web_audio makes of them. The tests' browser takes the focus from a tab as it hides it, so no test hides a tab that keeps the focus.
+The rest of the rope, the giant and the harbor were only looked at, as were the strain bar's fill in the page's own colors and the shapes of the gauge's marks. The notes of the sounds are tested, but nobody has listened to them, and no test hears what web_audio makes of them. The tests' browser takes the focus from a tab as it hides it, so no test hides a tab that keeps the focus.
 
 ## Where the brief was silent
 

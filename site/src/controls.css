@@ -147,3 +147,13 @@ li.empty-seam { background: var(--madder) }
     }
   }
 }
+
+/* A high-contrast theme takes away backgrounds, and gives every border one color. */
+@media (forced-colors: active) {
+  .strain progress { --fill: CanvasText; forced-color-adjust: none; height: 0.75rem; border: 1px solid CanvasText; background: Canvas }
+  .high progress { --fill: Highlight }
+  progress::-webkit-progress-value { background: var(--fill) }
+
+  li { background: Canvas }
+  li[aria-current=true] { border: 4px solid Highlight }
+}

@@ -104,3 +104,15 @@ li:last-child { top: 63%; width: 0.9rem; height: 0.9rem; opacity: 1 }
   figcaption { grid-area: 3 / 1 / 4 / -1; font-size: 1.1em }
   .tools { gap: 0.5rem }
 }
+
+/* A high-contrast theme would take away the backgrounds that the gauge is made of. */
+@media (forced-colors: active) {
+  .track { forced-color-adjust: none; outline: 1px solid CanvasText; background: Canvas }
+  .band { border-color: CanvasText; background: Highlight }
+
+  /* A rim keeps each mark clear of the band. */
+  ol { position: absolute; inset: 0; filter: drop-shadow(0 0 1px Canvas) drop-shadow(0 0 1px Canvas) }
+  li { opacity: 1 }
+  .dot { border-color: CanvasText; background: Canvas }
+  .cross { background: CanvasText }
+}

@@ -91,3 +91,8 @@ small { flex-basis: 100%; color: var(--faded); font-size: 0.92em }
   p { font-size: 0.8rem }
   .row button { flex: auto; padding-inline: 0.2rem; font-size: 0.76rem }
 }
+
+/* A high-contrast theme leaves an icon its own color. */
+@media (forced-colors: active) {
+  .seam :global(svg) { color: inherit; stroke-width: 3 }
+}

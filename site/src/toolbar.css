@@ -10,3 +10,8 @@ b { color: var(--hemp) }
 
 /* The button takes the focus, so if it were out of sight the browser would scroll down to it. */
 footer { position: sticky; bottom: -1.5rem; margin-block: 0 -1.5rem; padding-block: 0.7rem 1rem; background: inherit }
+
+/* A high-contrast theme recolors the icons, but not the sky behind them. */
+@media (forced-colors: active) {
+  .toolbar > button { background: ButtonFace }
+}
