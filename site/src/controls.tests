@@ -1,6 +1,7 @@
 import test_tabs { css, role, wait }
 import ./helpers {
-  caption, hold_for, open_game, play_holds, strain, tally, thrust_after, wait_for_next_needle,
+  caption, hold_for, open_game, open_link, play_holds, strain, tally, thrust_after,
+  wait_for_next_needle,
 }
 
 with test_tabs
@@ -74,6 +75,20 @@ test "nine strands half fill the bar at 2.35 seconds, and still thrust at 4.65" 
   tab.key_up("space")
   wait(500ms)
   expect caption(tab)[0] == "2 passed, 7 peeled off"
+}
+
+test "in a narrow window, the strain bar is at least 50 pixels long, in a game and in practice" {
+  set_time_limit(2m)
+  is_practice = each(false, true)
+  tab = open_link(if is_practice { "/?rope=7&practice=3" } else { "/?rope=7" })
+  if not is_practice { play_holds(tab, [2950, 3400]) }
+  tab.key_down("space")
+  wait(if is_practice { 2500ms } else { 2350ms })
+  for (width, height) in [(375, 320), (400, 320), (481, 400), (500, 480)] {
+    tab.resize(width, height)
+    expect strain(tab) == "50" and tab.is_visible(css("progress"))
+    expect tab.bounding_box(css("progress")).width >= 50.0
+  }
 }
 
 test "nine strands kink at 4.7 seconds with the bar full, and all go on to the next needle" {
