@@ -106,6 +106,8 @@ class Tab {
     return this.send("Emulation.setDeviceMetricsOverride", metrics)
   }
 
+  setFontSize(standard) { return this.send("Page.setFontSizes", { fontSizes: { standard } }) }
+
   async zoom(pageScaleFactor) {
     await this.send("Emulation.setPageScaleFactor", { pageScaleFactor })
     await this.settle()
@@ -177,7 +179,7 @@ class Tab {
 }
 
 // Opens the page in a browser context of its own, until the test ends.
-export async function open(test, query, { width, height, hasTouch = false, forcedTheme }) {
+export async function open(test, query, { width, height, hasTouch = false, forcedTheme, fontSize = 16 }) {
   const { browserContextId } = await send("Target.createBrowserContext")
   test.after(() => send("Target.disposeBrowserContext", { browserContextId }))
   const { targetId } = await send("Target.createTarget", { url: "about:blank", browserContextId })
@@ -192,6 +194,7 @@ export async function open(test, query, { width, height, hasTouch = false, force
     await tab.send("Emulation.setEmulatedMedia", { features })
   }
 
+  await tab.setFontSize(fontSize)
   await tab.resize(width, height)
   await tab.send("Page.navigate", { url: `http://127.0.0.1:${server.address().port}/${query}` })
   while (!(await tab.run(() => window.isWaitingForFrame?.() && !!document.querySelector("canvas")))) {

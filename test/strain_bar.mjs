@@ -1,0 +1,33 @@
+#!/usr/bin/env node
+// The strain bar's length, with a mouse or a touch screen, at any of the browser's font sizes.
+import assert from "node:assert/strict"
+import { test } from "node:test"
+import { open } from "./support/chromium.mjs"
+import { faultsInAnyWindow } from "./support/windows.mjs"
+
+// This runs in the page, and counts the bar's pixels that are on the screen with nothing over them.
+function lengthInSight() {
+  const bar = document.querySelector("progress")
+  const { left, right, top, height } = bar.getBoundingClientRect()
+  let length = 0
+  for (let x = left + 0.5; x < right; x++) {
+    if (document.elementFromPoint(x, top + height / 2) === bar) length += 1
+  }
+
+  return length
+}
+
+for (const query of ["?rope=7", "?rope=7&practice=4"]) {
+  for (const hasTouch of [false, true]) {
+    test(`at ${query}, with a ${hasTouch ? "touch screen" : "mouse"}, 50 pixels of the bar are in sight`, async (t) => {
+      const tab = await open(t, query, { width: 320, height: 480, hasTouch })
+      await tab.playHolds([3150])
+      const faults = await faultsInAnyWindow(tab, async () => {
+        const length = await tab.run(lengthInSight)
+        return length >= 50 ? [] : [`${length} pixels`]
+      })
+
+      assert.deepEqual(faults, [])
+    })
+  }
+}
