@@ -1,10 +1,11 @@
 /* It's centered by its margins, since a transform would keep a fixed child inside it. */
 .controls {
+  --shortest-bar: 52px;
   position: absolute;
   inset: auto 6% 1rem 0;
   margin-inline: auto;
   display: grid;
-  grid-template-columns: 1fr auto;
+  grid-template-columns: minmax(var(--shortest-bar), 1fr) auto;
   gap: 0.5rem 1.1rem;
   align-items: center;
   width: min(31rem, 100% - 1.5rem);
@@ -20,11 +21,16 @@ h2 { margin: 0; font-family: var(--font-heading); font-size: 1.4rem; line-height
 
 [role=status] p { margin: 0.2rem 0 0; color: var(--faded); font-size: 0.92rem; line-height: 1.3 }
 
-.strain { display: flex; gap: 0.5rem; align-items: center; color: var(--faded); font-size: 0.78rem }
+.strain { container-type: inline-size; display: flex; gap: 0.5rem; align-items: center; color: var(--faded); font-size: 0.78rem }
+
+/* The labels give way to the bar, and then the button's words take two lines. */
+@container (width < 8rem) {
+  .strain span { display: none }
+}
 
 progress {
   --fill: var(--hemp);
-  flex: 1;
+  flex: 1 0 var(--shortest-bar);
   width: 0;
   height: 0.5rem;
   overflow: hidden;
@@ -43,7 +49,7 @@ progress::-webkit-progress-value {
 }
 progress::-moz-progress-bar { background: var(--fill) }
 
-button { min-height: 2.7rem; font-weight: 700 }
+button { min-height: 2.7rem; font-weight: 700; line-height: 1; white-space: normal }
 button.held { translate: 0 2px; filter: brightness(0.85) }
 
 kbd { border: 1px solid rgb(0 0 0 / 0.35); background: none; color: inherit; font-size: 0.7rem }
@@ -141,10 +147,7 @@ li.empty-seam { background: var(--madder) }
       width: min(24rem, 50% + min(8vw, 13vh) - 0.6rem);
     }
 
-    @media (orientation: landscape) and (max-width: 440px) {
-      padding: 0.4rem;
-      .strain span { display: none }
-    }
+    @media (orientation: landscape) and (max-width: 440px) { padding: 0.4rem }
   }
 }
 
