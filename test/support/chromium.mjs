@@ -55,6 +55,15 @@ async function send(method, params = {}, sessionId) {
   return result
 }
 
+// This runs in the page, which sets the canvas's transform to say where the stage stands.
+function noteFraming() {
+  const { setTransform } = CanvasRenderingContext2D.prototype
+  CanvasRenderingContext2D.prototype.setTransform = function (...matrix) {
+    window.framing = { scale: matrix[0], x: matrix[4], y: matrix[5] }
+    setTransform.apply(this, matrix)
+  }
+}
+
 // This runs in the page, which then gets a frame only as a test waits, and one for each 50 ms.
 function takeOverFrames() {
   const realFrame = requestAnimationFrame
@@ -63,19 +72,25 @@ function takeOverFrames() {
   window.requestAnimationFrame = (callback) => waiting.push(callback)
   window.isWaitingForFrame = () => waiting.length > 0
   window.realFrame = () => new Promise((resolve) => realFrame(resolve))
-  window.runFrames = async (count) => {
-    // Painting is slow in software, so it's left out of all but the last frame.
-    const pen = document.querySelector("canvas").getContext("2d")
-    for (let left = count; left > 0; left--) {
-      for (const name of ["fill", "fillRect", "stroke", "clip"]) {
-        if (left > 1) pen[name] = () => {}
-        else delete pen[name]
-      }
 
-      now += 50
-      for (const callback of waiting.splice(0)) callback(now)
-      await scheduler.yield()
+  // Painting is slow in software, so it's left out until a test looks at the pixels.
+  let isPainted = false
+  async function runFrame(ms, paints) {
+    const pen = document.querySelector("canvas").getContext("2d")
+    for (const name of ["fill", "fillRect", "stroke", "clip"]) {
+      if (paints) delete pen[name]
+      else pen[name] = () => {}
     }
+
+    now += ms
+    isPainted = paints
+    for (const callback of waiting.splice(0)) callback(now)
+    await scheduler.yield()
+  }
+
+  window.paint = () => isPainted || runFrame(0, true)
+  window.runFrames = async (count) => {
+    for (let i = 0; i < count; i++) await runFrame(50, false)
   }
 }
 
@@ -124,6 +139,7 @@ class Tab {
   // What's on the screen in a box, as rows of luminances from 0 to 1. Unlike a canvas's own pixels,
   // these have all that's drawn over them.
   async luminances({ x, y, width, height }) {
+    await this.run(() => paint())
     const clip = { x: Math.round(x), y: Math.round(y), width: Math.round(width), height: Math.round(height), scale: 1 }
     const { data } = await this.send("Page.captureScreenshot", { clip })
     return this.run(async (png) => {
@@ -186,7 +202,7 @@ export async function open(test, query, { width, height, hasTouch = false, force
   const { sessionId } = await send("Target.attachToTarget", { targetId, flatten: true })
   const tab = new Tab(sessionId, hasTouch)
   await tab.send("Page.enable")
-  await tab.send("Page.addScriptToEvaluateOnNewDocument", { source: `(${takeOverFrames})()` })
+  await tab.send("Page.addScriptToEvaluateOnNewDocument", { source: `(${noteFraming})(); (${takeOverFrames})()` })
   await tab.send("Emulation.setFocusEmulationEnabled", { enabled: true })
   if (hasTouch) await tab.send("Emulation.setTouchEmulationEnabled", { enabled: true, maxTouchPoints: 5 })
   if (forcedTheme) {
