@@ -41,6 +41,7 @@ Each row of the summary says how its release went, and opens practice of that ne
 - **Zooming.** The summary and the instructions can be zoomed by a pinch, and the zoom lasts into a game or practice. The caption then says so, and fingers only move and zoom the page until it's back at normal size, so getting there costs nothing. Keys and the mouse still twist the rope while the whole strain bar is in sight, and a zoom that hides any of it breaks their hold. At normal size, a pinch on the picture is a hold.
 - **A high-contrast theme** gives its colors to the strain bar, the gauge, the tally and the buttons. The picture keeps its own.
 - **The strain bar** is at least 50 pixels long in any window from 320 by 320 up. Where there's no room, its labels go, and then the button's words take two lines.
+- **The browser's font size** can be from 16 to 24. Words grow with it where there's room. Where there isn't, they stop growing, but are never smaller than at 16. At 24, a game on a 390 by 844 phone looks as it would at 18, and practice at 1366 by 650 as at 19. The instructions always follow the font, and scroll.
 
 ## What the owner has settled
 
@@ -103,7 +104,8 @@ These hold at the practice bench, for any order of switches, "Show me" and chang
   - the stitches, which strands run through the eye and which fall away, and a sample of the spots and tips, on a desktop.
 - That no words or buttons lie over the eye or the patch, and that the controls, the bench, the summary and the instructions aren't cut off at the top or the sides, in 80 windows from 320 by 320 to 1600 by 970. No two parts of the bench overlap in those, and the longest tally fits.
 - That 50 pixels of the strain bar are in sight, in a game and in practice, with a mouse and a touch screen, in 96 windows at font sizes of 16, 20 and 24.
-- That on a few phones the tally is clear of the giant's hat, and the "Copied" message of the summary.
+- That the layout holds in those too, on every screen, that the bench never covers the caption, and that no words are smaller than at 16.
+- That on a few phones the tally is clear of the giant's hat, and the "Copied" message of the summary, at font sizes of 16 and 24.
 - That muting, in this tab or another, tells the speaker to stop, and that it's sent no more notes.
 - The captions, the tally, the counts, the summary and the best score, which are read back from the page.
 

@@ -14,6 +14,26 @@
   --under-title: calc(1.95rem + 2 * var(--title-size)) auto auto 1.5rem;
 }
 
+/* The window chooses the layout, and every size in it is in rems. So a rem follows the browser's
+   font past 16 pixels only as far as `--room`, which is the most that this layout can take. */
+:root {
+  font-size: min(1rem, max(16px, var(--room)));
+  --room: min(3vw, 5vh);
+
+  /* The summary could scroll, but its buttons should stay in sight. */
+  &:has(.summary) { --room: min(2.5vw, max(3.4vh, 18px), 5vh) }
+
+  @media (max-aspect-ratio: 1) {
+    --room: 4.6vw;
+    &:has(.summary) { --room: min(5vw, 3vh) }
+  }
+
+  /* Here the bench stands under the title, and has to end above the plaque or to the left of it. */
+  @media (min-width: 900px) and (min-height: 620px) and (orientation: landscape) {
+    &:has(.bench) { --room: min(max(2.6vh, 1.42vw), 3vw, 5vh) }
+  }
+}
+
 body { background: var(--night) }
 
 main, .scene, canvas { position: fixed; inset: 0; width: 100%; height: 100% }
@@ -61,4 +81,9 @@ h1 {
   .toasts { max-width: calc(50% - 1.5rem) }
 }
 
-dialog { border-color: rgb(248 236 210 / 0.16); background: #16172e; color: var(--cream) }
+/* The instructions scroll, so they always have room for the browser's own font size. */
+dialog { width: 27em; border-color: rgb(248 236 210 / 0.16); background: #16172e; color: var(--cream); font-size: medium }
+
+@media not (pointer: coarse) {
+  dialog > :where(p, ul, footer) { font-size: 0.875em }
+}

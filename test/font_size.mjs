@@ -31,7 +31,7 @@ test("on a phone, the kink's time is on the screen and the strain bar has its le
   assert.deepEqual(await tab.run(layoutFaults), [])
 })
 
-// Each has the longest words that its screen can have.
+// These bring up the longest tally, the widest summary, and the bench's longest caption and way out.
 const screens = {
   "a game": (tab) => tab.playHolds([3150, 5100, 5100, 5100]),
   "the summary": (tab) => tab.playHolds([2950, 3300, 3350, 3800, 4000, 4450]),
@@ -75,6 +75,15 @@ test("on a phone, the strands join above the bench, and the tally is clear of th
     await tab.resize(width, height)
     await tab.wait(50)
     assert.ok((await heightOf(224)) <= (await tab.box(".tally")).top)
+  }
+})
+
+test("on a phone or a laptop, the summary's buttons are in sight without scrolling", async (t) => {
+  const tab = await open(t, "?rope=7", { width: 320, height: 480, hasTouch: true, fontSize: 24 })
+  await tab.playHolds([2950, 3300, 400, 400, 400])
+  for (const [width, height] of [[320, 480], [568, 320], [375, 667], [390, 844], [844, 390], [1366, 650]]) {
+    await tab.resize(width, height)
+    assert.ok((await tab.box(".summary .row")).bottom <= (await tab.box(".summary")).bottom, `${width} by ${height}`)
   }
 })
 

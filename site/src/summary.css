@@ -24,15 +24,17 @@ strong { color: var(--hemp) }
 
 h3 { margin: 0 0 -0.3em; color: var(--hemp); font-family: inherit; font-size: 0.85em; font-weight: 400 }
 
-/* In a narrow box the list shrinks a little to keep its two columns, and then goes to one. */
+/* In a narrow box the list shrinks a little to keep its two columns, and then goes to one. A larger
+   font's padding narrows the box, which mustn't make the words smaller. */
 ol {
+  --size-to-fit: calc(3.7cqi + (1rem - 16px) / 2);
   display: grid;
   grid-auto-flow: column;
   grid-template: repeat(3, 1fr) / 1fr 1fr;
   gap: 0.3em 0.5em;
   margin: 0 0 0.3rem;
   padding: 0;
-  font-size: clamp(0.65rem, 3.7cqi, 0.92rem);
+  font-size: clamp(0.65rem, var(--size-to-fit), 0.92rem);
   list-style: none;
   counter-reset: seam;
 }
@@ -85,7 +87,7 @@ small { flex-basis: 100%; color: var(--faded); font-size: 0.92em }
 @media (max-width: 480px), (max-height: 520px) {
   .summary { gap: 0.4rem; bottom: 0.5rem; padding: 0.8rem 0.9rem; font-size: 0.88rem }
   h2 { font-size: 1.3rem }
-  ol { margin: 0; font-size: clamp(0.65rem, 3.7cqi, 0.8rem) }
+  ol { margin: 0; font-size: clamp(0.65rem, var(--size-to-fit), 0.8rem) }
   .seam { padding-block: 0.1em }
   .row { gap: 0.25rem }
   p { font-size: 0.8rem }
