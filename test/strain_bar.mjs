@@ -31,3 +31,21 @@ for (const query of ["?rope=7", "?rope=7&practice=4"]) {
     })
   }
 }
+
+for (const [way, button] of [["a game", ".summary .row button:nth-child(2)"], ["practice", ".seam"]]) {
+  test(`the message that a dare couldn't be copied stays into ${way}, and covers none of the bar`, async (t) => {
+    const tab = await open(t, "?rope=7", { width: 320, height: 480 })
+    await tab.playHolds([400, 400])
+    await tab.run(() => { navigator.clipboard.writeText = () => Promise.reject(new DOMException()) })
+    await tab.choose(".summary .row button:last-child")
+    await tab.choose(button)
+    await tab.run(() => Promise.all(document.getAnimations().map((animation) => animation.finished)))
+    assert.match((await tab.texts(".toast"))[0], /wouldn’t copy it/)
+    const faults = await faultsInAnyWindow(tab, async () => {
+      const covered = Math.floor((await tab.box("progress")).width) - (await tab.run(lengthInSight))
+      return covered > 1 ? [`${covered} pixels are covered`] : []
+    })
+
+    assert.deepEqual(faults, [])
+  })
+}
