@@ -103,7 +103,7 @@ These hold at the practice bench, for any order of switches, "Show me" and chang
   - that the strands join above the bench, on a 390 by 844 phone;
   - the stitches, which strands run through the eye and which fall away, and a sample of the spots and tips, on a desktop.
 - That no words or buttons lie over the eye or the patch, and that the controls, the bench, the summary and the instructions aren't cut off at the top or the sides, in 80 windows from 320 by 320 to 1600 by 970. No two parts of the bench overlap in those, and the longest tally fits.
-- That 50 pixels of the strain bar are in sight, in a game and in practice, with a mouse and a touch screen, in 96 windows at font sizes of 16, 20 and 24.
+- That 50 pixels of the strain bar are in sight, in a game and in practice, with a mouse and a touch screen, in 96 windows at font sizes of 16, 20 and 24, and that a message covers none of it.
 - That the layout holds in those too, on every screen, that the bench never covers the caption, and that no words are smaller than at 16.
 - That on a few phones the tally is clear of the giant's hat, and the "Copied" message of the summary, at font sizes of 16 and 24.
 - That muting, in this tab or another, tells the speaker to stop, and that it's sent no more notes.

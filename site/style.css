@@ -79,7 +79,15 @@ h1 {
 
 @media (orientation: landscape) {
   .toasts { max-width: calc(50% - 1.5rem) }
+
+  /* Here the plaque is near the middle, and a message that stays has to leave its strain bar clear. */
+  @media (min-height: 521px) {
+    main:has(.controls) .toasts { max-width: min(50% - 1.5rem, 53% - 6rem) }
+  }
 }
+
+/* A long link would push the button that closes it out of a narrow message. */
+.toast { overflow-wrap: anywhere }
 
 /* The instructions scroll, so they always have room for the browser's own font size. */
 dialog { width: 27em; border-color: rgb(248 236 210 / 0.16); background: #16172e; color: var(--cream); font-size: medium }

@@ -43,7 +43,9 @@ for (const [way, button] of [["a game", ".summary .row button:nth-child(2)"], ["
     assert.match((await tab.texts(".toast"))[0], /wouldn’t copy it/)
     const faults = await faultsInAnyWindow(tab, async () => {
       const covered = Math.floor((await tab.box("progress")).width) - (await tab.run(lengthInSight))
-      return covered > 1 ? [`${covered} pixels are covered`] : []
+      if (covered > 1) return [`${covered} pixels are covered`]
+      const [toast, closer] = [await tab.box(".toast"), await tab.box(".toast button")]
+      return closer.right <= toast.right && closer.top >= 0 ? [] : ["it can't be closed"]
     })
 
     assert.deepEqual(faults, [])
