@@ -353,3 +353,16 @@ test "a rope that was thinned in a game is whole again in practice, and in the n
   thrust_after(tab, 4950)
   expect caption(tab)[0] == "6 passed, 6 peeled off"
 }
+
+test "an arrow or a click during a flight doesn't throw off the next arrow" {
+  set_time_limit(2m)
+  (is_click, arrow, next) = each((false, "right", 4), (true, "left", 2))
+  tab = open_link(coral)
+  switch_to(tab, 3)
+  hold_for(tab, 3300)
+  if is_click { switch_to(tab, 6) } else { tab.press("right") }
+  wait(500ms)
+  expect tab.address() == "/?rope=7&practice=3" and counts(tab) == "1 1 1"
+  tab.press(arrow)
+  expect tab.address() == "/?rope=7&practice={next}"
+}
