@@ -366,3 +366,46 @@ test "an arrow or a click during a flight doesn't throw off the next arrow" {
   tab.press(arrow)
   expect tab.address() == "/?rope=7&practice={next}"
 }
+
+// These are all the ways to reach for another needle. Some of them never choose it.
+type Reach = key(Text) | click | tap | press_and_hold | press_and_slide_off | focus
+
+fn reach_for(tab: BrowserTab, reach: Reach, number: Int) {
+  needle = role(:tab, "Needle {number}")
+  match reach {
+    :key(name) => tab.press(name)
+    :click => tab.click(needle)
+    :tap => tab.tap(needle)
+    :focus => tab.focus(needle)
+    :press_and_hold | :press_and_slide_off => {
+      tab.hover(needle)
+      tab.pointer_down()
+      if reach == :press_and_slide_off {
+        tab.point_at(css(".track"), 5, 5)
+        tab.pointer_up()
+      }
+    }
+  }
+}
+
+fn needle_up(tab: BrowserTab) -> Int {
+  tab.address().strip_prefix("/?rope=7&practice=")?.to_int() else panic("practice is open")
+}
+
+test "whatever came before, an arrow goes from the needle that's up, and the focus goes with it" {
+  set_time_limit(5m)
+  is_in_flight = each(true, false)
+  keys: List<Reach> = ["left", "right", "home", "end"].map(name => Reach.key(name))
+  tab = open_link(coral)
+  for reach in keys + [:click, :tap, :focus, :press_and_slide_off, :press_and_hold] {
+    switch_to(tab, 3)
+    if is_in_flight { hold_for(tab, 300) }
+    reach_for(tab, reach, 5)
+    wait(400ms)
+    for (arrow, step) in [("right", 1), ("left", -1)] {
+      next = (needle_up(tab) - 1 + step).floor_mod(6) + 1
+      tab.press(arrow)
+      expect needle_up(tab) == next and tab.is_focused(role(:tab, "Needle {next}"))
+    }
+  }
+}
