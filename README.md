@@ -93,7 +93,7 @@ These hold at the practice bench, for any order of switches, "Show me" and chang
 - That keys, mice and fingers work the button, that a second finger doesn't, that a mouse can let go while its other button is down, and that leaving the window, hiding the tab, a canceled touch or the instructions break a hold.
 - That a pinch undoes a zoom at no cost, in a game and in practice, and that no rope twists while a zoom hides the strain bar. The pinches are Chromium's emulation, and no real phone was tried.
 - That with forced colors, dark or light, the screen's pixels show how full the strain bar is, the gauge's band and marks, the current seam and needle, and every icon in a game, the summary and practice.
-- That a link opens the right needle and the address follows practice, that the summary's rows open it by pointer and keyboard, that the bench's buttons work and don't twist the rope, and that a key's repeats don't end a verdict.
+- That a link opens the right needle and the address follows practice, that the summary's rows open it by pointer and keyboard, that the bench's buttons work and don't twist the rope, that an arrow goes from the needle that's up, and that a key's repeats don't end a verdict.
 - That a whole rope's band fits on the gauge, and where the band and the marks are drawn.
 - That a whole rope kinks at five seconds on the page's clock, at 20, 60 and 144 frames a second, and a thin one at its own time, at 20.
 - What's on the canvas, which is read back from its pixels for a few ropes:
@@ -122,7 +122,7 @@ The rest of the rope, the giant and the harbor were only looked at, as were the 
 - The rope frays afresh for each needle. An eye is one of twelve motifs, with a seat drilled for each strand that's left.
 - In a window so small that the words would hide some of the eye or the patch, the picture rises and shrinks to clear them.
 - In an upright window, practice also raises the picture to show the rope as far as the giant's fist, unless that would shrink the eye by over a fifth. So on a short phone the bench still hides most of the rope.
-- In practice, Space twists the rope wherever the focus is, as it does in a game. Enter works the bench's buttons and its switch, and the arrow keys go from needle to needle.
+- In practice, Space twists the rope wherever the focus is, as it does in a game. Enter works the bench's buttons and its switch, and the arrow keys go from needle to needle, always from the one that's up.
 - The choice of chalk holds for all six needles, until you leave practice. Choosing the needle that's already up counts as a switch.
 - In "Show me", the spots are drawn at full strength and over any chalk. A press once the giant has let go is treated as in any flight or verdict.
 - Practice takes the place of the game's address in the browser's history, so Back doesn't close it. The patch plays its tune again when you return to it.
@@ -136,4 +136,4 @@ It's all in site/src.
 - **The state** is in session, records, sound and zoom. web_audio is the speaker, which the tests of sound replace.
 - **The views** are app, controls, practice, summary and toolbar, and paint/ draws the canvas.
 
-The page uses Stet's look, icons, dialog, tabs, toasts and tooltips. It leaves out widgets/shortcuts, which runs a command when a key goes down, because the game's one key is held and let go. It leaves out extra/zoomable, since the zoom that has to be undone is the browser's own. It leaves out extra/data_table because the six seams are a short list in a fixed order, with nothing to sort or filter.
+The page uses Stet's look, icons, dialog, tabs, list_keys, toasts and tooltips. It leaves out widgets/shortcuts, which runs a command when a key goes down, because the game's one key is held and let go. It leaves out extra/zoomable, since the zoom that has to be undone is the browser's own. It leaves out extra/data_table because the six seams are a short list in a fixed order, with nothing to sort or filter.

@@ -1,4 +1,6 @@
 // The practice bench's needles, counts and buttons.
+import browser
+import widgets/list_keys
 import widgets/tabs
 import ./bench { Bench }
 import ./gauge { Band }
@@ -18,7 +20,7 @@ pub view Practice(bench: Bench) {
     on.pointerdown={event.stop_propagation()}
     on.mouseup={event.stop_propagation()}
   >
-    <div class="picker">
+    <div class="picker" on.mount={take_arrows(element)}>
       <h3 id="bench-title">"Practice"</h3>
       <tabs.Tabs
         id="needles"
@@ -61,6 +63,21 @@ pub view Practice(bench: Bench) {
       </button>
     </div>
   </section>
+}
+
+// The tabs would go on from the one that has the focus, which may not be the needle that's up: a
+// press moves the focus even if it switches nothing. So this hears their keys first.
+fn take_arrows(picker: HTMLElement) { picker.on_keydown(event => go_by_key(event), capture: true) }
+
+fn go_by_key(event: KeyboardEvent) {
+  if event.alt_key or event.ctrl_key or event.meta_key { return }
+  move = list_keys.move_for(event.key, :row) else return
+  event.prevent_default()
+  event.stop_propagation()
+  up = session.visit.bench?.index() else return
+  next = list_keys.item_after(move, up, needle_count, :wrap, _ => true) else return
+  session.switch_needle(next)
+  Window.focus_match("[role=tab][aria-selected=true]", 0)
 }
 
 view Gauge(band: Band, sweet_spot: Int, marks: [Timing]) {
