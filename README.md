@@ -12,10 +12,6 @@ It's written in Stet, whose pages are experimental. It has been tried only in Ch
     stet test --scripts # also plays the built page in Chromium, by the scripts in test/
     stet release        # writes the site to site/dist
 
-## An open question
-
-Should a thin rope always have more time after its sweet spot? A whole rope has at least 0.3 seconds before it kinks. A thin rope's needle is only changed if it has to be, so one that just fits may leave as little as 31 ms.
-
 ## The kink
 
 A rope of twelve strands kinks after five seconds of twisting, and a tenth of a second sooner for each strand that has peeled off. So nine strands kink at 4.7 seconds, and a lone one at 3.9. A kink costs the seam and no strands, so it doesn't bring the next one any sooner.
@@ -49,6 +45,10 @@ Each row of the summary says how its release went, and opens practice of that ne
 - **A needle may be impossible to miss.** A strand that's near the rope's axis hardly moves, so about one eye in forty takes a lone strand at every twist.
 - **A slow device plays in slow motion.** At 10 frames a second a whole rope takes ten seconds to kink, and the score counts as any other does.
 - **A reload keeps no game, and no practice counts.**
+- **A thin rope's needle that just fits stays as it is,** even with 31 ms to spare after its sweet spot, where a whole rope has at least 0.3 seconds. The kink is meant to be a threat.
+- **The gauge's times are rounded to the nearest hundredth, and holds are timed by frames.**
+- **A finger's first hold may be silent,** since a browser allows no sound until a finger has lifted.
+- **The message that a dare couldn't be copied stays until it's closed,** since it holds the link.
 
 ## The rules that it keeps
 
