@@ -34,7 +34,7 @@ Each row of the summary says how its release went, and opens practice of that ne
 
 ## Seeing it
 
-- **Zooming.** The summary and the instructions can be zoomed by a pinch, and the zoom lasts into a game or practice. The caption then says so, and fingers only move and zoom the page until it's back at normal size, so getting there costs nothing. Keys and the mouse still twist the rope while the whole strain bar is in sight, and a zoom that hides any of it breaks their hold. At normal size, a pinch on the picture is a hold.
+- **Zooming.** The summary and the instructions can be zoomed by a pinch, and the zoom lasts into a game or practice. The caption then says so, and fingers only move and zoom the page until it's back at normal size, so getting there costs nothing. Keys and the mouse still twist the rope while the whole strain bar is in sight, and a zoom that hides any of it breaks their hold. A deep zoom can take more than one pinch. At normal size, a pinch on the picture is a hold.
 - **A high-contrast theme** gives its colors to the strain bar, the gauge, the tally and the buttons. The picture keeps its own.
 - **The strain bar** is at least 50 pixels long in any window from 320 by 320 up. Where there's no room, its labels go, and then the button's words take two lines.
 - **The browser's font size** can be from 16 to 24. Words grow with it where there's room. Where there isn't, they stop growing, but are never smaller than at 16. At 24, a game on a 390 by 844 phone looks as it would at 18, and practice at 1366 by 650 as at 19. The instructions always follow the font, and scroll.
@@ -91,7 +91,7 @@ These hold at the practice bench, for any order of switches, "Show me" and chang
 - That no eye for a whole rope is so wide that timing doesn't matter. One for a thinned rope can be.
 - That a passing tip is clear of the steel when it's measured another way, in floating point, to within a quarter of a step.
 - That keys, mice and fingers work the button, that a second finger doesn't, that a mouse can let go while its other button is down, and that leaving the window, hiding the tab, a canceled touch or the instructions break a hold.
-- That a pinch undoes a zoom at no cost, in a game and in practice, and that no rope twists while a zoom hides the strain bar. The pinches are Chromium's emulation, and no real phone was tried.
+- That a pinch undoes a zoom at no cost, in a game and in practice, and that you can't twist the rope while a zoom hides the strain bar. The pinches are Chromium's emulation, and no real phone was tried.
 - That with forced colors, dark or light, the screen's pixels show how full the strain bar is, the gauge's band and marks, the current seam and needle, and every icon in a game, the summary and practice.
 - That a link opens the right needle and the address follows practice, that the summary's rows open it by pointer and keyboard, that the bench's buttons work and don't twist the rope, that an arrow goes from the needle that's up, and that a key's repeats don't end a verdict.
 - That a whole rope's band fits on the gauge, and where the band and the marks are drawn.
@@ -104,7 +104,7 @@ These hold at the practice bench, for any order of switches, "Show me" and chang
   - the stitches, which strands run through the eye and which fall away, and a sample of the spots and tips, on a desktop.
 - That no words or buttons lie over the eye or the patch, and that the controls, the bench, the summary and the instructions aren't cut off at the top or the sides, in 80 windows from 320 by 320 to 1600 by 970. No two parts of the bench overlap in those, and the longest tally fits.
 - That 50 pixels of the strain bar are in sight, in a game and in practice, with a mouse and a touch screen, in 96 windows at font sizes of 16, 20 and 24, and that a message covers none of it.
-- That the layout holds in those too, on every screen, that the bench never covers the caption, and that no words are smaller than at 16.
+- That in those 96 windows and at those sizes, nothing is cut off or lies over the eye or the patch, that the bench never covers the caption, and that no words are smaller than at 16.
 - That on a few phones the tally is clear of the giant's hat, and the "Copied" message of the summary, at font sizes of 16 and 24.
 - That muting, in this tab or another, tells the speaker to stop, and that it's sent no more notes.
 - The captions, the tally, the counts, the summary and the best score, which are read back from the page.
