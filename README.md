@@ -123,7 +123,7 @@ The rest of the rope, the giant and the harbor were only looked at, as were the 
 - In a window so small that the words would hide some of the eye or the patch, the picture rises and shrinks to clear them.
 - In an upright window, practice also raises the picture to show the rope as far as the giant's fist, unless that would shrink the eye by over a fifth. So on a short phone the bench still hides most of the rope.
 - In practice, Space twists the rope wherever the focus is, as it does in a game. Enter works the bench's buttons and its switch, and the arrow keys go from needle to needle, always from the one that's up.
-- The choice of chalk holds for all six needles, until you leave practice. Choosing the needle that's already up counts as a switch.
+- The choice of chalk holds for all six needles, until you leave practice. A click on the needle that's already up does nothing, but Home at the first needle or End at the last counts as a switch.
 - In "Show me", the spots are drawn at full strength and over any chalk. A press once the giant has let go is treated as in any flight or verdict.
 - Practice takes the place of the game's address in the browser's history, so Back doesn't close it. The patch plays its tune again when you return to it.
 - A rope's number decides its needles, so `?rope=7` is the same for everyone whose holds are the same. The browser keeps your best score and whether the sound is off.
