@@ -1,5 +1,5 @@
 #!/usr/bin/env node
-// The strain bar's length, with a mouse or a touch screen, at any of the browser's font sizes.
+// The strain bar's color, and its length with a mouse or a touch screen at any of the browser's font sizes.
 import assert from "node:assert/strict"
 import { test } from "node:test"
 import { open } from "./support/chromium.mjs"
@@ -49,5 +49,26 @@ for (const [way, button] of [["a game", ".summary .row button:nth-child(2)"], ["
     })
 
     assert.deepEqual(faults, [])
+  })
+}
+
+const dyes = { hemp: "233,180,76", red: "238,93,80" }
+
+// How full the bar is, and which dyes show along the middle of it.
+async function fill(tab) {
+  const rows = await tab.colors(await tab.box("progress"))
+  const seen = rows[Math.floor(rows.length / 2)].map(String)
+  return [await tab.strain(), ...Object.keys(dyes).filter((dye) => seen.includes(dyes[dye]))]
+}
+
+for (const [rope, holds, lastHemp] of [["a whole rope", [], 3950], ["nine strands", [2950, 3400], 3750]]) {
+  test(`the bar of ${rope} turns from hemp to red at 80 percent`, async (t) => {
+    const tab = await open(t, "?rope=7", { width: 640, height: 600 })
+    await tab.playHolds(holds)
+    await tab.space("keyDown")
+    await tab.wait(lastHemp)
+    assert.deepEqual(await fill(tab), [79, "hemp"])
+    await tab.wait(50)
+    assert.deepEqual(await fill(tab), [80, "red"])
   })
 }

@@ -6,6 +6,7 @@ import { open } from "./support/chromium.mjs"
 
 const phone = { width: 390, height: 844, hasTouch: true }
 const sameRopeAgain = ".summary .row button:nth-child(2)"
+const zoomedIn = "You’re zoomed in. Pinch to see the whole picture."
 
 // Two fingers at one height go from one distance apart to another, in half a second.
 async function pinch(tab, y, from, to) {
@@ -51,7 +52,7 @@ for (const [way, button] of [["a game", sameRopeAgain], ["practice", ".seam"]]) 
   test(`after a zoomed summary, one pinch brings ${way} back to normal size`, async (t) => {
     const tab = await openZoomedSummary(t)
     await tab.choose(button)
-    assert.deepEqual(await tab.texts(".controls h2 + p"), ["You’re zoomed in. Pinch to see the whole picture."])
+    assert.deepEqual(await tab.texts(".controls h2 + p"), [zoomedIn])
     await pinch(tab, 300, 300, 60)
     await assertNormalAtNoCost(tab)
     await tab.touch("touchStart", [1, 195, 300])
@@ -150,4 +151,15 @@ test("Space and the mouse twist a zoomed page's rope just while the strain bar i
   }
 
   assert.equal(sights.size, 2)
+})
+
+test("a verdict takes the place of the zoom's sentence, which comes back with the next needle", async (t) => {
+  const tab = await open(t, "?rope=7", { width: 640, height: 600 })
+  const caption = () => tab.texts(".controls [role=status] > *")
+  await tab.zoom(1.03)
+  assert.deepEqual(await caption(), ["Needle 1 of 6: the toadstool", zoomedIn])
+  await tab.thrustAfter(3500)
+  assert.deepEqual(await caption(), ["8 passed, 4 peeled off", "You let go 0.56 seconds late."])
+  await tab.wait(2600)
+  assert.deepEqual(await caption(), ["Needle 2 of 6: the fish", zoomedIn])
 })

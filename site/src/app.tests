@@ -1,7 +1,8 @@
-import test_tabs { BoundingBox, TestColor, css, wait }
+import test_tabs { BoundingBox, BrowserTab, TestColor, css, wait }
 import ./helpers {
-  color_on_needle, desktop, hold_for, is_green, is_in_eye, is_open, is_red, laptop, move_to,
-  needle_at, open_game, open_link, play_holds, sideways_phone, upright_phone,
+  caption, color_at, color_on_needle, desktop, hold_for, is_green, is_in_eye, is_open, is_red,
+  laptop, move_to, needle_at, open_game, open_link, play_holds, sideways_phone, thrust_after,
+  upright_phone,
 }
 import ./needle { landing }
 import ./paint/stage
@@ -172,6 +173,24 @@ test "on a phone, held either way, the controls fit and leave the eye clear" {
     expect controls.x >= 0.0 and controls.x + controls.width <= window.x
     expect not tab.overflows_horizontally(css(".controls"))
   }
+}
+
+// Every eighth pixel, each way, of the small window that a game opens in.
+fn picture(tab: BrowserTab) -> List<TestColor> {
+  List.filled_by(40 * 60, i => color_at(tab, at(F64(i % 40), F64(i / 40)) * 8.0))
+}
+
+test "the scenery stands still for those who ask for less motion, and the game plays the same" {
+  set_time_limit(3m)
+  is_reduced = each(true, false)
+  tab = open_game()
+  tab.set_reduced_motion(is_reduced)
+  wait(500ms)
+  before = picture(tab)
+  wait(1s)
+  expect (picture(tab) == before) == is_reduced
+  thrust_after(tab, 2950)
+  expect caption(tab)[0] == "All 12 strands are through!"
 }
 
 test "random clicks and keys don't break the page" {

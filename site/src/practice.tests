@@ -409,3 +409,56 @@ test "whatever came before, an arrow goes from the needle that's up, and the foc
     }
   }
 }
+
+test "the arrows wrap round, Home and End go to the ends, and Ctrl leaves the needle alone" {
+  set_time_limit(2m)
+  tab = open_link(coral)
+  tab.focus(role(:tab, "Needle 6"))
+  for (key, number) in [("right", 1), ("left", 6), ("home", 1), ("end", 6), ("ctrl+left", 6)] {
+    tab.press(key)
+    expect needle_up(tab) == number
+  }
+}
+
+test "a click on the needle that's up leaves a hold alone, but End there breaks it" {
+  set_time_limit(2m)
+  (is_click, headline, after) =
+    each((true, "All 12 strands are through!", "1 1 1"), (false, "Practice: the coral", "0 0 0"))
+
+  tab = open_link(coral)
+  tab.focus(role(:tab, "Needle 6"))
+  tab.key_down("space")
+  wait(1s)
+  if is_click { switch_to(tab, 6) } else { tab.press("end") }
+  wait(3450ms)
+  tab.key_up("space")
+  wait(500ms)
+  expect caption(tab)[0] == headline and counts(tab) == after
+}
+
+test "a kink's caption says that the seam is lost in a game, and not in practice" {
+  set_time_limit(2m)
+  (link, detail) = each(
+    ("/?rope=7", "That seam is lost. Let go before the strain bar fills."),
+    (coral, "Let go before the strain bar fills."),
+  )
+
+  tab = open_link(link)
+  hold_for(tab, 5000)
+  expect caption(tab) == ["Kinked!", detail]
+}
+
+test "the advice on chalk goes by whether it marks every strand that's left" {
+  set_time_limit(2m)
+  tab = open_link("/?rope=7")
+  play_holds(tab, [4950, 5100])
+  expect tab.is_visible("6 strands left, kinks at 4.4 seconds")
+  expect caption(tab) == [
+    "Needle 3 of 6: the trident",
+    "Chalk rings appear as you twist. Let go when each has a green tick.",
+  ]
+
+  tab.visit("/?rope=7&practice=5")
+  expect caption(tab)[1]
+    == "The chalk is running out, and marks only 1 strand. Watch the spots too."
+}

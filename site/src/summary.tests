@@ -128,6 +128,16 @@ test "a better score replaces the best, even if the game ends in a kink" {
   expect tab.stored(:local, "records") == `{"best":8}`
 }
 
+test "six kinks score nothing, which is no best score" {
+  set_time_limit(5m)
+  tab = open_game()
+  play_holds(tab, List.filled(6, 5000))
+  expect tab.texts(css(".summary h2, .summary p"))
+    == ["He can feel the draft", "Rope No. 7 scored 0 of 72."]
+  expect tab.texts(css(".summary li b")) == List.filled(6, "kinked")
+  expect tab.stored(:local, "records") is none
+}
+
 test "a dare has the score, and a link to the same rope" {
   set_time_limit(2m)
   tab = open_game()

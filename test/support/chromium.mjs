@@ -136,9 +136,9 @@ class Tab {
     return this.run((one) => document.querySelector(one).getBoundingClientRect().toJSON(), selector)
   }
 
-  // What's on the screen in a box, as rows of luminances from 0 to 1. Unlike a canvas's own pixels,
-  // these have all that's drawn over them.
-  async luminances({ x, y, width, height }) {
+  // What's on the screen in a box, as rows of [red, green, blue]. Unlike a canvas's own pixels, these
+  // have all that's drawn over them.
+  async colors({ x, y, width, height }) {
     await this.run(() => paint())
     const clip = { x: Math.round(x), y: Math.round(y), width: Math.round(width), height: Math.round(height), scale: 1 }
     const { data } = await this.send("Page.captureScreenshot", { clip })
@@ -146,14 +146,18 @@ class Tab {
       const picture = await createImageBitmap(new Blob([Uint8Array.from(atob(png), (c) => c.charCodeAt(0))]))
       const pen = new OffscreenCanvas(picture.width, picture.height).getContext("2d")
       pen.drawImage(picture, 0, 0)
-      const linear = (byte) => (byte <= 10 ? byte / 3295 : ((byte / 255 + 0.055) / 1.055) ** 2.4)
       return Array.from({ length: picture.height }, (_, row) => {
-        const bytes = [...pen.getImageData(0, row, picture.width, 1).data].map(linear)
-        return Array.from({ length: picture.width }, (_, i) => {
-          return 0.2126 * bytes[4 * i] + 0.7152 * bytes[4 * i + 1] + 0.0722 * bytes[4 * i + 2]
-        })
+        const bytes = [...pen.getImageData(0, row, picture.width, 1).data]
+        return Array.from({ length: picture.width }, (_, i) => bytes.slice(4 * i, 4 * i + 3))
       })
     }, data)
+  }
+
+  // The same, as luminances from 0 to 1.
+  async luminances(box) {
+    const linear = (byte) => (byte <= 10 ? byte / 3295 : ((byte / 255 + 0.055) / 1.055) ** 2.4)
+    const luminance = ([red, green, blue]) => 0.2126 * linear(red) + 0.7152 * linear(green) + 0.0722 * linear(blue)
+    return (await this.colors(box)).map((row) => row.map(luminance))
   }
 
   scale() { return this.run(() => visualViewport.scale) }
