@@ -1,4 +1,4 @@
-// Which sound goes with each moment of the game, and the notes that it's made of.
+// Which sound goes with each moment of a game or a try, and the notes that it's made of.
 import ./play { Play }
 import ./rope { full_strain }
 
@@ -13,19 +13,19 @@ pub type Cue =
 
 const creak_count = 70
 
-pub fn cue_of(game: Play) -> Cue {
-  match game.phase {
+pub fn cue_of(play: Play) -> Cue {
+  match play.phase {
     :slack(_) => :silence
 
     // The creaks come faster and faster, which warns of the kink.
     :twisting(twist) => {
-      strain = game.strain_at(twist)
+      strain = play.strain_at(twist)
       :creak(creak_count * strain * (strain + 2000) / (full_strain * (full_strain + 2000)))
     }
     :flying(_) => :thrust
     :landed(_, threading) => :landing(threading.passed.size, threading.peeled.size)
     :kinked(_) => :kink
-    :finished => :finale(game.mending.seams.map(seam => seam.yarns.size))
+    :finished => :finale(play.mending.seams.map(seam => seam.yarns.size))
   }
 }
 

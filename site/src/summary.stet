@@ -9,7 +9,7 @@ import ./smithy { NeedleIndex, Seed, needle_count }
 import ./words
 
 // The link leads to the same rope and the same needles.
-action copy_challenge(seed: Seed, score: Int) {
+action copy_dare(seed: Seed, score: Int) {
   skip if running
 
   link = "{window.location.origin}{window.location.pathname}?rope={seed}"
@@ -23,8 +23,8 @@ action copy_challenge(seed: Seed, score: Int) {
 
 pub view Summary(mending: Mending) {
   // The focus goes here and not to a button, where a Space that's still held would press it.
-  <section class="summary" aria-labelledby="verdict" tabindex="-1" autofocus>
-    <h2 id="verdict">{words.verdict(mending)}</h2>
+  <section class="summary" aria-labelledby="summary-title" tabindex="-1" autofocus>
+    <h2 id="summary-title">{words.summary_heading(mending)}</h2>
     <p>
       <span>"Rope No. {mending.seed} scored {mending.score()} of {perfect_score}."</span>
       " "
@@ -41,7 +41,7 @@ pub view Summary(mending: Mending) {
     <div class="row">
       <button class="primary" on.click={session.start_new_rope()}>"New rope"</button>
       <button on.click={session.start(mending.seed)}>"Same rope again"</button>
-      <button on.click={copy_challenge(mending.seed, mending.score())}>"Dare a friend"</button>
+      <button on.click={copy_dare(mending.seed, mending.score())}>"Dare a friend"</button>
     </div>
   </section>
 }

@@ -14,11 +14,11 @@ pub data Caption { headline: Text, detail: Text }
 pub fn caption(visit: Visit) -> Caption? {
   if visit.bench is some(bench) { return bench_caption(bench) }
   challenge = try visit.game.challenge()
-  game_caption(visit.game, challenge, challenge.chalked)
+  play_caption(visit.game, challenge, challenge.chalked)
 }
 
 fn bench_caption(bench: Bench) -> Caption {
-  in_a_game = game_caption(bench.turn, bench.challenge, bench.chalked())
+  in_a_game = play_caption(bench.turn, bench.challenge, bench.chalked())
   is_giant = bench.hand != :player
   sweet_spot = bench.challenge.needle.sweet_spot
   match bench.turn.phase {
@@ -40,8 +40,8 @@ fn bench_caption(bench: Bench) -> Caption {
   }
 }
 
-fn game_caption(game: Play, challenge: Challenge, chalked: Int) -> Caption {
-  match game.phase {
+fn play_caption(play: Play, challenge: Challenge, chalked: Int) -> Caption {
+  match play.phase {
     :landed(_, threading) => Caption {
       headline: outcome(threading),
       detail: remark(challenge.needle.timing(threading)),
@@ -51,8 +51,8 @@ fn game_caption(game: Play, challenge: Challenge, chalked: Int) -> Caption {
       detail: "That seam is lost. Let go before the strain bar fills.",
     }
     else => Caption {
-      headline: "Needle {game.needle_number()} of {needle_count}: the {challenge.motif.name}",
-      detail: if game.was_tapped {
+      headline: "Needle {play.needle_number()} of {needle_count}: the {challenge.motif.name}",
+      detail: if play.was_tapped {
         "Keep holding. A tap won't twist a ship's rope."
       } else {
         advice(chalked, challenge.needle.bundle.size)
@@ -108,7 +108,7 @@ pub fn thickness(seam: Seam) -> Text {
   if seam.is_kinked { "kinked" } else { strands(seam.yarns.size) }
 }
 
-pub fn verdict(mending: Mending) -> Str {
+pub fn summary_heading(mending: Mending) -> Str {
   if mending.survivors.is_empty() { "Not a strand left" } else { praise(mending.score()) }
 }
 

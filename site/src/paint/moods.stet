@@ -10,19 +10,19 @@ const delighted = Mood { smile: 1.0, gape: 0.7, frown: -0.4, flush: 0.4 }
 const dismayed = Mood { smile: -0.8, gape: 0.25, frown: -1.0 }
 const startled = Mood { smile: -0.5, gape: 1.0, frown: -1.0, flush: 0.8 }
 
-pub fn mood_of(game: Play) -> Mood {
-  match game.phase {
-    :slack(twist) | :twisting(twist) => straining(game.strain_at(twist))
-    :flying(release) => straining(game.strain_at(release))
+pub fn mood_of(play: Play) -> Mood {
+  match play.phase {
+    :slack(twist) | :twisting(twist) => straining(play.strain_at(twist))
+    :flying(release) => straining(play.strain_at(release))
     :landed(challenge, threading) => {
       share = F64(threading.passed.size) / F64(challenge.needle.bundle.size)
-      before = straining(game.strain_at(threading.release))
-      reaction(game, before, mixed(dismayed, delighted, share * share))
+      before = straining(play.strain_at(threading.release))
+      reaction(play, before, mixed(dismayed, delighted, share * share))
     }
-    :kinked(_) => reaction(game, straining(full_strain), startled)
+    :kinked(_) => reaction(play, straining(full_strain), startled)
     :finished => {
-      share = F64(game.mending.score()) / F64(perfect_score)
-      mixed(calm, mixed(dismayed, delighted, share), eased(progress(F64(game.phase_ms), 300, 900)))
+      share = F64(play.mending.score()) / F64(perfect_score)
+      mixed(calm, mixed(dismayed, delighted, share), eased(progress(F64(play.phase_ms), 300, 900)))
     }
   }
 }
@@ -34,8 +34,8 @@ fn straining(strain: Strain) -> Mood {
 }
 
 // A feeling comes over him quickly, and fades before the next needle.
-fn reaction(game: Play, before: Mood, feeling: Mood) -> Mood {
-  ms = F64(game.phase_ms)
+fn reaction(play: Play, before: Mood, feeling: Mood) -> Mood {
+  ms = F64(play.phase_ms)
   risen = mixed(before, feeling, eased(progress(ms, 0, 220)))
   mixed(risen, calm, eased(progress(ms, F64(verdict_ms - 500), F64(verdict_ms))))
 }

@@ -15,19 +15,19 @@ import ./work { draw_work }
 
 // The canvas has `sharpness` pixels of its own to each CSS pixel. `seconds` moves only the scenery.
 pub fn draw(pen: Pen, visit: Visit, framing: Framing, sharpness: F64, seconds: F64) {
-  game = visit.shown()
+  play = visit.shown()
   (stage, scale, corner) = (framing.stage, framing.scale * sharpness, framing.corner * sharpness)
   pen.set_transform(scale, 0, 0, scale, corner.x, corner.y)
   pen.line_cap = :round
   pen.line_join = :round
-  draw_backdrop(pen, stage, game, seconds)
-  if game.challenge() is some(challenge) {
-    draw_work(pen, stage, game, challenge, aids_of(visit, challenge), () => {
+  draw_backdrop(pen, stage, play, seconds)
+  if play.challenge() is some(challenge) {
+    draw_work(pen, stage, play, challenge, aids_of(visit, challenge), () => {
       pen.set_transform(scale, 0, 0, scale, corner.x, corner.y)
-      draw_backdrop(pen, stage, game, seconds)
+      draw_backdrop(pen, stage, play, seconds)
     })
   } else {
-    draw_patch(pen, stage, game.mending, F64(game.phase_ms))
+    draw_patch(pen, stage, play.mending, F64(play.phase_ms))
   }
 }
 
@@ -36,10 +36,10 @@ fn aids_of(visit: Visit, challenge: Challenge) -> Aids {
   Aids { ring_count: bench.chalked(), is_for_study: bench.hand != :player }
 }
 
-fn draw_backdrop(pen: Pen, stage: Stage, game: Play, seconds: F64) {
+fn draw_backdrop(pen: Pen, stage: Stage, play: Play, seconds: F64) {
   draw_harbor(pen, stage, seconds)
   placed(pen, stage.face, 0, () => {
     pen.scale(stage.giant_scale, stage.giant_scale)
-    draw_giant(pen, mood_of(game), polar((stage.eye - stage.face).angle(), 1), seconds)
+    draw_giant(pen, mood_of(play), polar((stage.eye - stage.face).angle(), 1), seconds)
   })
 }

@@ -44,16 +44,17 @@ pub fn pieces_of(strand: Strand, pose: Pose, moved: fn(F64) -> Vector) -> List<P
 
 // Near the grip a strand is laid up with the others, and toward its tip it splays out by itself.
 fn bead_at(strand: Strand, pose: Pose, share: F64) -> Bead {
-  strain = F64(pose.twist) / F64(latest_kink)
-  frayed = progress(share, blend(0.2, 0.55, strain), 1.0)
+  // A thin rope kinks sooner, but at the same twist it looks no tighter than a whole one.
+  tightness = F64(pose.twist) / F64(latest_kink)
+  frayed = progress(share, blend(0.2, 0.55, tightness), 1.0)
   splay = frayed * frayed * (2.0 - frayed)
   heading = (pose.tips - pose.grip).angle()
 
-  // Three plies of four yarns each wind round the axis, more tightly as the strain grows.
+  // Three plies of four yarns each wind round the axis, more tightly as the twist grows.
   ply_angle = F64(strand.yarn % 3) * tau / 3.0 + F64(strand.yarn / 3) * 0.47
-  winding = polar(ply_angle + strain * 5.0 + share * blend(9.0, 14.0, strain), 1.0)
-  laid = (at(winding.x * 0.15, winding.y) * blend(31.0, 28.0, strain)).turned(heading)
-  free = center_of(strand.tip_at(pose.twist)).turned((frayed - 1.0) * blend(0.7, 1.8, strain))
+  winding = polar(ply_angle + tightness * 5.0 + share * blend(9.0, 14.0, tightness), 1.0)
+  laid = (at(winding.x * 0.15, winding.y) * blend(31.0, 28.0, tightness)).turned(heading)
+  free = center_of(strand.tip_at(pose.twist)).turned((frayed - 1.0) * blend(0.7, 1.8, tightness))
 
   Bead {
     place: axis_at(pose, share) + laid.toward(free, splay),

@@ -24,25 +24,25 @@ const dip_ms = 380.0
 pub fn draw_work(
   pen: Pen,
   stage: Stage,
-  game: Play,
+  play: Play,
   challenge: Challenge,
   aids: Aids,
   draw_backdrop: fn(),
 ) {
-  pose = pose_of(stage, game)
-  placed(pen, at(0, dip(game) * stage.size.y), 0, () => {
-    placed(pen, stage.eye, 0, () => draw_needle_in_hand(pen, stage, game, challenge, draw_backdrop))
-    draw_rope_in_hand(pen, pose, rope_pieces(game, challenge, pose))
-    placed(pen, stage.eye, 0, () => draw_marks(pen, game, challenge, aids, pose.tips - stage.eye))
+  pose = pose_of(stage, play)
+  placed(pen, at(0, dip(play) * stage.size.y), 0, () => {
+    placed(pen, stage.eye, 0, () => draw_needle_in_hand(pen, stage, play, challenge, draw_backdrop))
+    draw_rope_in_hand(pen, pose, rope_pieces(play, challenge, pose))
+    placed(pen, stage.eye, 0, () => draw_marks(pen, play, challenge, aids, pose.tips - stage.eye))
   })
 }
 
 // How far down out of the picture the work is, from 0 to 1.
-fn dip(game: Play) -> F64 {
-  share = if game.phase is :landed(_, _) | :kinked(_) {
-    progress(F64(game.phase_ms), F64(verdict_ms) - dip_ms, F64(verdict_ms))
+fn dip(play: Play) -> F64 {
+  share = if play.phase is :landed(_, _) | :kinked(_) {
+    progress(F64(play.phase_ms), F64(verdict_ms) - dip_ms, F64(verdict_ms))
   } else {
-    progress(F64(game.needle_ms), dip_ms, 0.0)
+    progress(F64(play.needle_ms), dip_ms, 0.0)
   }
 
   share * share
@@ -51,38 +51,38 @@ fn dip(game: Play) -> F64 {
 fn draw_needle_in_hand(
   pen: Pen,
   stage: Stage,
-  game: Play,
+  play: Play,
   challenge: Challenge,
   draw_backdrop: fn(),
 ) {
-  draw_threaded(pen, stage, game)
+  draw_threaded(pen, stage, play)
   at_needle_grip(pen, stage, () => hands.draw_arm(pen))
   steel.draw_needle(pen, challenge.needle.eye, stage.needle_tilt, () => {
     placed(pen, Vector {}, 0, draw_backdrop)
 
     // The view is dimmed, so that the marks stand out against it.
     fill_disc(pen, Vector {}, 220, "rgb(8 9 22 / 0.4)")
-    draw_threaded(pen, stage, game)
+    draw_threaded(pen, stage, play)
   })
 
   at_needle_grip(pen, stage, () => hands.draw_fingers(pen))
 }
 
 // `to_tips` is the step from the needle's eye to the middle of the rope's tips.
-fn draw_marks(pen: Pen, game: Play, challenge: Challenge, aids: Aids, to_tips: Vector) {
-  if aids.is_for_study { draw_any_chalk(pen, game, challenge, aids) }
-  match game.phase {
+fn draw_marks(pen: Pen, play: Play, challenge: Challenge, aids: Aids, to_tips: Vector) {
+  if aids.is_for_study { draw_any_chalk(pen, play, challenge, aids) }
+  match play.phase {
     :slack(_) | :twisting(_) | :flying(_) =>
-      marks.draw_spots(pen, challenge, aids, game.twist(), to_tips)
+      marks.draw_spots(pen, challenge, aids, play.twist(), to_tips)
     :landed(_, threading) => marks.draw_misses(pen, threading)
     :kinked(_) | :finished => return
   }
 
-  if not aids.is_for_study { draw_any_chalk(pen, game, challenge, aids) }
+  if not aids.is_for_study { draw_any_chalk(pen, play, challenge, aids) }
 }
 
-fn draw_any_chalk(pen: Pen, game: Play, challenge: Challenge, aids: Aids) {
-  if game.phase is :twisting(twist) and Release.of(twist) is some(release) {
+fn draw_any_chalk(pen: Pen, play: Play, challenge: Challenge, aids: Aids) {
+  if play.phase is :twisting(twist) and Release.of(twist) is some(release) {
     marks.draw_chalk(pen, challenge, aids, release)
   }
 }
@@ -107,17 +107,17 @@ fn draw_rope_in_hand(pen: Pen, pose: Pose, pieces: [Piece]) {
 }
 
 // The strands that passed run on behind the needle, and gather into a thread.
-fn draw_threaded(pen: Pen, stage: Stage, game: Play) {
+fn draw_threaded(pen: Pen, stage: Stage, play: Play) {
   claim before draw_thread(_, strand, release, _, _) {
-    game.phase is :landed(_, threading)
+    play.phase is :landed(_, threading)
       and release == threading.release
       and any passed in threading.passed { identical(passed, strand) }
   }
 
-  claim if game.phase is :landed(_, threading) { draw_thread.calls.size == threading.passed.size }
+  claim if play.phase is :landed(_, threading) { draw_thread.calls.size == threading.passed.size }
 
-  :landed(_, threading) = game.phase else return
-  length = 620.0 * eased(progress(F64(game.phase_ms), pause_ms * 0.5, 1500.0))
+  :landed(_, threading) = play.phase else return
+  length = 620.0 * eased(progress(F64(play.phase_ms), pause_ms * 0.5, 1500.0))
   heading = (stage.eye - stage.tips).angle()
   for strand in threading.passed { draw_thread(pen, strand, threading.release, heading, length) }
 }
@@ -134,19 +134,19 @@ fn draw_thread(pen: Pen, strand: Strand, release: Release, heading: F64, length:
   stroke_through(pen, points, 18, yarn_color(strand.yarn, light: -3))
 }
 
-fn pose_of(stage: Stage, game: Play) -> Pose {
-  ms = F64(game.phase_ms)
-  flown = match game.phase {
+fn pose_of(stage: Stage, play: Play) -> Pose {
+  ms = F64(play.phase_ms)
+  flown = match play.phase {
     :flying(_) => (ms / F64(flight_ms)).pow(1.6)
     :landed(_, _) => 1.0
     else => 0.0
   }
 
   thrust = (stage.eye - stage.tips) * flown
-  pose = Pose { grip: stage.grip + thrust, tips: stage.tips + thrust, twist: game.twist() }
-  match game.phase {
+  pose = Pose { grip: stage.grip + thrust, tips: stage.tips + thrust, twist: play.twist() }
+  match play.phase {
     :twisting(twist) => {
-      danger = progress(F64(game.strain_at(twist)), F64(full_strain) * 0.55, F64(full_strain))
+      danger = progress(F64(play.strain_at(twist)), F64(full_strain) * 0.55, F64(full_strain))
       Pose { ..pose, shiver: danger * danger * (26.0 + 9.0 * (ms / 22.0).sin()) }
     }
     :kinked(_) => {
@@ -157,15 +157,15 @@ fn pose_of(stage: Stage, game: Play) -> Pose {
   }
 }
 
-fn rope_pieces(game: Play, challenge: Challenge, pose: Pose) -> List<Piece> {
+fn rope_pieces(play: Play, challenge: Challenge, pose: Pose) -> List<Piece> {
   // Only a strand that peeled is moved away from the rope.
   claim before peeling(strand, _, _, _) {
-    game.phase is :landed(_, threading) and threading.peeled.has(strand)
+    play.phase is :landed(_, threading) and threading.peeled.has(strand)
   }
 
   challenge.needle.bundle.flat_map(strand => {
-    if game.phase is :landed(_, threading) and threading.peeled.has(strand) {
-      strands.pieces_of(strand, pose, share => peeling(strand, pose, share, F64(game.phase_ms)))
+    if play.phase is :landed(_, threading) and threading.peeled.has(strand) {
+      strands.pieces_of(strand, pose, share => peeling(strand, pose, share, F64(play.phase_ms)))
     } else {
       strands.pieces_of(strand, pose, _ => Vector {})
     }
