@@ -39,10 +39,8 @@ fn animate(canvas: HTMLCanvasElement) {
     sharpness = min(window.device_pixel_ratio, 2.0)
     fit(canvas, (size.x * sharpness).to_int_clamped(1), (size.y * sharpness).to_int_clamped(1))
     is_still = Window.matches_media("(prefers-reduced-motion: reduce)")
-    shows_patch = session.visit.shown().phase is :finished
-    shows_bench = session.visit.bench is not none
     plaque = page.rect(".controls, .summary")
-    framing = stage.framing(size, plaque, shows_patch, shows_bench: shows_bench)
+    framing = stage.framing(size, plaque, scene.subject_of(session.visit))
     scene.draw(
       pen,
       session.visit,

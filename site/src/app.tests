@@ -159,7 +159,7 @@ test "on a phone, held either way, the controls fit and leave the eye clear" {
     window = at(F64(width), F64(height))
 
     // There's no plaque here, since on these phones the picture shouldn't have to make way for it.
-    framing = stage.framing(window, none, false)
+    framing = stage.framing(window, none, :eye)
     corner = framing.corner + (framing.stage.eye - at(190, 190)) * framing.scale
     side = 380.0 * framing.scale
     controls = tab.bounding_box(css(".controls"))

@@ -10,7 +10,7 @@ import ./marks { Aids }
 import ./moods { mood_of }
 import ./patch { draw_patch }
 import ./pen { Pen, placed }
-import ./stage { Framing, Stage }
+import ./stage { Framing, Stage, Subject }
 import ./work { draw_work }
 
 // The canvas has `sharpness` pixels of its own to each CSS pixel. `seconds` moves only the scenery.
@@ -28,6 +28,17 @@ pub fn draw(pen: Pen, visit: Visit, framing: Framing, sharpness: F64, seconds: F
     })
   } else {
     draw_patch(pen, stage, play.mending, F64(play.phase_ms))
+  }
+}
+
+// The bench makes the plaque tall enough to hide the rope.
+pub fn subject_of(visit: Visit) -> Subject {
+  if visit.bench is not none {
+    :eye_and_rope
+  } else if visit.game.phase is :finished {
+    :patch
+  } else {
+    :eye
   }
 }
 

@@ -62,41 +62,45 @@ const tall = Stage {
 // How a stage is shown in a window. `corner` is where its top left corner is, in CSS pixels.
 pub data Framing { stage: Stage, scale: F64, corner: Vector }
 
+// What the plaque of words mustn't hide.
+pub type Subject = eye | eye_and_rope | patch
+
 // The stage is as large as fits, and stands on the middle of the window's bottom edge. But if the
-// plaque of words would then hide any of the eye or the patch, the stage is raised clear of it.
-pub fn framing(
-  window: Vector,
-  plaque: Rect?,
-  shows_patch: Bool,
-  shows_bench: Bool = false,
-) -> Framing {
+// plaque would then hide the subject, the stage is raised clear of it.
+pub fn framing(window: Vector, plaque: Rect?, subject: Subject) -> Framing {
   // The style sheets change their layout at this same shape.
   stage = if window.x > window.y { wide } else { tall }
   scale = min(window.x / stage.size.x, window.y / stage.size.y)
   corner = at(stage.left_in(window, scale), window.y - stage.size.y * scale)
-
-  // In an upright window the bench lies over the rope, so the stage is raised to show that as far
-  // as the fist. The eye matters more, and so this isn't done where it would shrink by over a
-  // fifth.
-  if shows_bench and stage == tall and plaque is some(box) {
-    foot = stage.grip.y + rope_reach
-    if 0.8 * foot * scale <= box.y < corner.y + foot * scale {
-      return stage.raised(window, scale, foot, box)
-    }
-  }
-
-  (middle, reach) = if shows_patch {
-    (stage.patch, hoop_radius * stage.patch_scale)
+  standing = Framing { stage, scale, corner }
+  if plaque is some(box) and standing.hidden_foot(subject, box) is some(foot) {
+    stage.raised(window, scale, foot, box)
   } else {
-    (stage.eye, eye_reach)
+    standing
   }
+}
 
-  subject = square_around(corner + middle * scale, reach * scale)
-  if plaque is some(box) and box.overlaps(subject) {
-    return stage.raised(window, scale, middle.y + reach, box)
+// How far down the stage the subject reaches, if the plaque hides any of it.
+fn Framing.hidden_foot(self, subject: Subject, plaque: Rect) -> F64? {
+  match subject {
+    :eye => @hidden_foot_around(@stage.eye, eye_reach, plaque)
+    :eye_and_rope => @hidden_foot_of_rope(plaque) else @hidden_foot(:eye, plaque)
+    :patch => @hidden_foot_around(@stage.patch, hoop_radius * @stage.patch_scale, plaque)
   }
+}
 
-  Framing { stage, scale, corner }
+fn Framing.hidden_foot_around(self, middle: Vector, reach: F64, plaque: Rect) -> F64? {
+  is_hidden = plaque.overlaps(square_around(@corner + middle * @scale, reach * @scale))
+  if is_hidden { middle.y + reach } else { none }
+}
+
+// The rope is shown as far as the fist, and only in an upright window. The eye matters more, so the
+// rope stays hidden where showing it would shrink the eye by over a fifth.
+fn Framing.hidden_foot_of_rope(self, plaque: Rect) -> F64? {
+  foot = @stage.grip.y + rope_reach
+  is_hidden = plaque.y < @corner.y + foot * @scale
+  has_room = 0.8 * foot * @scale <= plaque.y
+  if @stage == tall and is_hidden and has_room { foot } else { none }
 }
 
 // Puts all of the stage that's above `foot` above the plaque. It shrinks to keep its top in the

@@ -11,15 +11,13 @@ with test_tabs
 // A point of the stage in the window, and the length of a step there.
 data Place { center: Vector, step: F64 }
 
-fn show_in(tab: BrowserTab, width: Int, height: Int, shows_patch: Bool) -> Place {
+fn show_in(tab: BrowserTab, width: Int, height: Int, subject: Subject) -> Place {
   tab.resize(width, height)
   wait(50ms)
   box = tab.bounding_box(css(".controls, .summary"))
   plaque = Rect { x: box.x, y: box.y, width: box.width, height: box.height }
-  shows_bench = tab.count(css(".bench")) == 1
-  Framing { stage, scale, corner } =
-    framing(at(F64(width), F64(height)), plaque, shows_patch, shows_bench: shows_bench)
-  if shows_patch {
+  Framing { stage, scale, corner } = framing(at(F64(width), F64(height)), plaque, subject)
+  if subject == :patch {
     Place { center: corner + stage.patch * scale, step: scale * stage.patch_scale }
   } else {
     Place { center: corner + stage.eye * scale, step: scale }
@@ -42,7 +40,8 @@ fn nearest_in(box: BoundingBox, point: Vector) -> Vector {
 
 // These two read the pixels as well, to be sure that the thing is drawn where it's looked for.
 fn shows_whole_eye(tab: BrowserTab, needle: Needle, width: Int, height: Int) -> Bool {
-  place = show_in(tab, width, height, false)
+  has_bench = tab.count(css(".bench")) == 1
+  place = show_in(tab, width, height, if has_bench { :eye_and_rope } else { :eye })
   top_hole = needle.eye.holes.min_by(hole => hole.y - hole.radius) else panic("an eye has holes")
   rim = at(F64(top_hole.x), F64(top_hole.y - top_hole.radius))
   is_open(color_at(tab, place.center + (rim + at(0, 8)) * place.step))
@@ -51,7 +50,7 @@ fn shows_whole_eye(tab: BrowserTab, needle: Needle, width: Int, height: Int) -> 
 }
 
 fn shows_whole_patch(tab: BrowserTab, width: Int, height: Int) -> Bool {
-  place = show_in(tab, width, height, true)
+  place = show_in(tab, width, height, :patch)
   on_hoop = [at(0, -290), at(-290, 0), at(290, 0)].map(point => place.center + point * place.step)
   on_hoop.all(point => color_at(tab, point).r > color_at(tab, point).b + 50)
     and is_in_sight(tab, place, 275)
@@ -67,7 +66,7 @@ test "on an upright phone, the tally is clear of the giant's hat" {
   set_time_limit(2m)
   tab = open_game()
   for (width, height) in [(320, 480), (360, 640), (375, 553), (375, 667), (390, 844)] {
-    eye = show_in(tab, width, height, false)
+    eye = show_in(tab, width, height, :eye)
     (nose, step) = (eye.center + (tall.face - tall.eye) * eye.step, eye.step * tall.giant_scale)
     corner = nose - at(195, 250) * step
     hat = BoundingBox { x: corner.x, y: corner.y, width: 390.0 * step, height: 180.0 * step }
@@ -201,7 +200,7 @@ test "on a tall phone, the strands join above the bench, whether slack or twiste
   tab = open_link("/?rope=7&practice=6")
   if each(false, true) { tab.key_down("space") }
   wait(4400ms)
-  _ = show_in(tab, 390, 844, false)
+  _ = show_in(tab, 390, 844, :eye_and_rope)
   rows = rows_of_rope(tab, 64)
   expect rows.size >= 12 and rows[rows.size - 1] - rows[0] <= 50.0
   expect rows[rows.size - 1] < tab.bounding_box(css(".controls")).y - 4.0
@@ -209,5 +208,5 @@ test "on a tall phone, the strands join above the bench, whether slack or twiste
 
 test "on a short phone, the eye isn't shrunk to show the rope above the bench" {
   (window, plaque) = (at(360, 640), Rect { x: 12, y: 370, width: 336, height: 258 })
-  expect framing(window, plaque, false, shows_bench: true) == framing(window, plaque, false)
+  expect framing(window, plaque, :eye_and_rope) == framing(window, plaque, :eye)
 }

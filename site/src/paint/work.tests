@@ -61,7 +61,7 @@ test "the strands that passed run on through the eye, and the rest fall away" {
 
 // On rope 4, a hold of 400 leaves one strand, which kinks at 3900.
 test "a lone strand starts to shiver when its bar is 55 percent full, and twists no faster" {
-  wide = stage.framing(at(1280, 800), none, false).stage
+  wide = stage.framing(at(1280, 800), none, :eye).stage
   expect pose_of(wide, game_holding([400, 2140], seed: 4)).shiver == 0.0
   pose = pose_of(wide, game_holding([400, 2150], seed: 4))
   expect pose.shiver > 0.0 and pose.twist == 2150
