@@ -60,7 +60,7 @@ fn fit(canvas: HTMLCanvasElement, width: Int, height: Int) {
 }
 
 view Page() {
-  live caption = words.caption(session.visit)
+  live caption = words.caption(session.visit, zoom.is_zoomed)
 
   <main
     class="dark"

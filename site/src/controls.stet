@@ -2,7 +2,6 @@
 import ./session
 import ./smithy { needle_count }
 import ./words
-import ./zoom
 
 pub fn press_key(event: KeyEvent) {
   event.prevent_default()
@@ -51,13 +50,7 @@ pub view Controls(caption: words.Caption, children: view()) {
     children()
     <div role="status">
       <h2>{caption.headline}</h2>
-      <p>
-        if zoom.is_zoomed and not session.visit.shown().shows_verdict() {
-          "You’re zoomed in. Pinch to see the whole picture."
-        } else {
-          {caption.detail}
-        }
-      </p>
+      <p>{caption.detail}</p>
     </div>
     <div class="strain" class.high={@strain >= 80}>
       <span aria-hidden="true">"Strain"</span>

@@ -10,11 +10,21 @@ import ./visit { Visit }
 
 pub data Caption { headline: Text, detail: Text }
 
-// There's none once the patch is on show.
-pub fn caption(visit: Visit) -> Caption? {
-  if visit.bench is some(bench) { return bench_caption(bench) }
-  challenge = try visit.game.challenge()
-  play_caption(visit.game, challenge, challenge.chalked)
+// There's none once the patch is on show. The way out of a zoom comes before any advice, but not
+// before a verdict.
+pub fn caption(visit: Visit, is_zoomed: Bool) -> Caption? {
+  usual = if visit.bench is some(bench) {
+    bench_caption(bench)
+  } else {
+    challenge = try visit.game.challenge()
+    play_caption(visit.game, challenge, challenge.chalked)
+  }
+
+  if is_zoomed and not visit.shown().shows_verdict() {
+    Caption { ..usual, detail: "You’re zoomed in. Pinch to see the whole picture." }
+  } else {
+    usual
+  }
 }
 
 fn bench_caption(bench: Bench) -> Caption {

@@ -24,3 +24,11 @@ test kink_warning {
   2  => "kinks at 4.0 seconds"
   0  => none
 }
+
+test "a zoom changes only the caption's detail, in a game and in practice" {
+  (visit, headline) =
+    each((Visit(7), "Needle 1 of 6: the toadstool"), (Visit(7, practice: 5), "Practice: the coral"))
+
+  expect caption(visit, true)
+    == Caption { headline, detail: "You’re zoomed in. Pinch to see the whole picture." }
+}
