@@ -10,6 +10,7 @@
   --faded: #c9c0cf;
   --hemp: #e9b44c;
   --madder: #ee5d50;
+  --shortest-bar: 52px;
   --title-size: clamp(1.4rem, min(3.3vw, 5.4vh), 4rem);
   --under-title: calc(1.95rem + 2 * var(--title-size)) auto auto 1.5rem;
 }

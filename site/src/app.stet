@@ -5,6 +5,7 @@ import site
 import widgets/toasts
 import widgets/tooltips
 import ./controls
+import ./input
 import ./paint/scene
 import ./paint/stage
 import ./practice
@@ -12,6 +13,7 @@ import ./records
 import ./session
 import ./sound { Speaker }
 import ./summary
+import ./tally
 import ./toolbar
 import ./vector { at }
 import ./web_audio { WebAudio }
@@ -64,11 +66,11 @@ view Page() {
 
   <main
     class="dark"
-    on.keydown={if event.key == " " and @caption is not none { controls.press_key(event) }}
-    on.keyup={controls.release_key(event)}
+    on.keydown={if event.key == " " and @caption is not none { input.press_key(event) }}
+    on.keyup={input.release_key(event)}
   >
     <h1>"The Giant’s Needle"</h1>
-    <controls.HoldArea class="scene" class.zoomed={zoom.is_zoomed}>
+    <input.HoldArea class="scene" class.zoomed={zoom.is_zoomed}>
       <canvas
         role="img"
         aria-label={
@@ -85,11 +87,11 @@ view Page() {
           if session.visit.bench is some(bench) {
             <practice.Practice bench={bench}/>
           } else {
-            <controls.Tally/>
+            <tally.Tally/>
           }
         </controls.Controls>
       }
-    </controls.HoldArea>
+    </input.HoldArea>
     if @caption is none { <summary.Summary mending={session.visit.game.mending}/> }
     <toolbar.Toolbar/>
     <tooltips.Tooltips/>

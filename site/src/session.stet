@@ -4,6 +4,7 @@ import ./cues
 import ./records
 import ./smithy { NeedleIndex, Seed }
 import ./sound
+import ./strain_bar
 import ./visit { Visit }
 import ./zoom
 
@@ -79,7 +80,7 @@ fn drop_holder() {
 // On a zoomed page, fingers are for getting back to normal size. Nor does anything else twist a
 // rope whose kink couldn't be seen coming.
 fn may_hold(by: Holder) -> Bool {
-  if by is :finger(_) { not zoom.is_zoomed } else { not zoom.hides("progress") }
+  if by is :finger(_) { not zoom.is_zoomed } else { not strain_bar.is_hidden_by_zoom() }
 }
 
 pub fn press(take by: Holder) {
