@@ -1,10 +1,11 @@
-// The page: a canvas that fills the window, and the words and buttons that lie over it.
+// The page: a canvas that fills the window, the words and buttons that lie over it, and the sound.
 import browser
 import page
 import site
 import widgets/toasts
 import widgets/tooltips
 import ./controls
+import ./cues
 import ./input
 import ./paint/scene
 import ./paint/stage
@@ -27,6 +28,14 @@ const config = site.Config { base: "./" }
 claim never uses records.note_score except [session.advance]
 
 with Speaker = WebAudio {}
+
+live cue = cues.cue_of(session.visit.shown())
+
+task sound_each_cue {
+  restart on @cue
+
+  sound.play(@cue.notes())
+}
 
 fn animate(canvas: HTMLCanvasElement) {
   pen = canvas.get_context("2d") else return
