@@ -25,13 +25,15 @@ pub fn start(seed: Seed) {
 pub fn start_new_rope() { start(any_seed()) }
 
 pub fn open_practice(index: NeedleIndex) {
-  switch_needle(index)
+  @visit.open_practice(index)
+  holder.forget()
+  address.show(@visit)
   Window.focus("twist")
 }
 
 pub fn switch_needle(index: NeedleIndex) {
   drop_holder()
-  @visit.practice(index)
+  @visit.switch_needle(index)
   address.show(@visit)
 }
 

@@ -15,7 +15,7 @@ pub type Visit { pub readonly game: Play, pub readonly bench: Bench? = none }
   claim every pub method {
     if old @bench is not none or @bench is not none { identical(@game, old @game) }
   }
-  claim every pub method except [practice, leave_practice] {
+  claim every pub method except [open_practice, leave_practice] {
     (@bench is none) == (old @bench is none)
   }
   // The bench keeps its counts for as long as it's open, and isn't left during a flight.
@@ -88,8 +88,7 @@ pub fn Visit.advance(edit self, frame_ms: Size) -> Int? {
   if had_needle and @game.mending.next is none { @game.mending.score() } else { none }
 }
 
-// Opens practice at this needle, or switches to it.
-pub fn Visit.practice(edit self, index: NeedleIndex) {
+pub fn Visit.open_practice(edit self, index: NeedleIndex) {
   claim if old @bench is none {
     if @game.phase is :finished {
       identical(@bench, some(Bench(@game.mending.seed, index)))
@@ -98,11 +97,11 @@ pub fn Visit.practice(edit self, index: NeedleIndex) {
     }
   }
 
-  if edit @bench is some(bench) {
-    bench.switch_to(index)
-  } else if @game.phase is :finished {
-    @bench = Bench(@game.mending.seed, index)
-  }
+  if @bench is none and @game.phase is :finished { @bench = Bench(@game.mending.seed, index) }
+}
+
+pub fn Visit.switch_needle(edit self, index: NeedleIndex) {
+  if edit @bench is some(bench) { bench.switch_to(index) }
 }
 
 pub fn Visit.show_me(edit self) {
