@@ -6,6 +6,7 @@
   --font-heading: "Iowan Old Style", "Palatino Linotype", Palatino, Georgia, "Liberation Serif", serif;
   --night: #12142b;
   --plaque: rgb(14 15 32 / 0.96);
+  --rim: rgb(248 236 210 / 0.16);
   --cream: #f8ecd2;
   --faded: #c9c0cf;
   --hemp: #e9b44c;
@@ -19,19 +20,15 @@
    font past 16 pixels only as far as `--room`, which is the most that this layout can take. */
 :root {
   font-size: min(1rem, max(16px, var(--room)));
-  --room: min(3vw, 5vh);
+  --game-room: min(3vw, 5vh);
+  --room: var(--game-room);
 
   /* The summary could scroll, but its buttons should stay in sight. */
   &:has(.summary) { --room: min(2.5vw, max(3.4vh, 18px), 5vh) }
 
   @media (max-aspect-ratio: 1) {
-    --room: 4.6vw;
+    --game-room: 4.6vw;
     &:has(.summary) { --room: min(5vw, 3vh) }
-  }
-
-  /* Here the bench stands under the title, and has to end above the plaque or to the left of it. */
-  @media (min-width: 900px) and (min-height: 620px) and (orientation: landscape) {
-    &:has(.bench) { --room: min(max(2.6vh, 1.42vw), 3vw, 5vh) }
   }
 }
 
@@ -40,6 +37,9 @@ body { background: var(--night) }
 main, .scene, canvas { position: fixed; inset: 0; width: 100%; height: 100% }
 
 main { color: var(--cream); background: none }
+
+/* A box of words that lies over the picture. */
+.plaque { border: 1px solid var(--rim); border-radius: 1rem; background: var(--plaque) }
 
 .scene {
   cursor: pointer;
@@ -73,11 +73,6 @@ h1 {
   .toasts { --toasts-inset: 0.5rem auto auto 0.5rem; width: min(22rem, 100% - 7rem) }
 }
 
-/* The bench needs nearly all of the height. */
-@media (orientation: landscape) and (max-height: 380px) {
-  main:has(.bench) h1 { top: 0.5rem; left: 0.8rem; max-width: none; font-size: 1.1rem }
-}
-
 @media (orientation: landscape) {
   .toasts { max-width: calc(50% - 1.5rem) }
 
@@ -91,7 +86,7 @@ h1 {
 .toast { overflow-wrap: anywhere }
 
 /* The instructions scroll, so they always have room for the browser's own font size. */
-dialog { width: 27em; border-color: rgb(248 236 210 / 0.16); background: #16172e; color: var(--cream); font-size: medium }
+dialog { width: 27em; border-color: var(--rim); background: #16172e; color: var(--cream); font-size: medium }
 
 @media not (pointer: coarse) {
   dialog > :where(p, ul, footer) { font-size: 0.875em }

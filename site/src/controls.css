@@ -1,4 +1,5 @@
-/* It's centered by its margins, since a transform would keep a fixed child inside it. */
+/* It's centered on 47% of the window's width by its margins, since a transform would keep a fixed
+   child inside it. While the bench is in this plaque, practice.css makes the rest of it smaller. */
 .controls {
   position: absolute;
   inset: auto 6% 1rem 0;
@@ -9,9 +10,6 @@
   align-items: center;
   width: min(31rem, 100% - 1.5rem);
   padding: 0.8rem 1.1rem 0.9rem;
-  border: 1px solid rgb(248 236 210 / 0.16);
-  border-radius: 1rem;
-  background: var(--plaque);
 }
 
 [role=status] { grid-column: 1 / -1 }
@@ -48,25 +46,4 @@ kbd { border: 1px solid rgb(0 0 0 / 0.35); background: none; color: inherit; fon
   h2 { font-size: 1rem }
   [role=status] p { font-size: 0.78rem }
   button { min-height: 1.9rem; padding-block: 0 }
-}
-
-/* These are the windows in which practice.css leaves the bench in the plaque. The rest then makes
-   do with less, and keeps one height, so that the bench's buttons don't move as the words change. */
-@media (max-aspect-ratio: 1), (width < 900px), (height < 620px) {
-  .controls:has(:global(.bench)) {
-    gap: 0.25rem 0.6rem;
-    padding: 0.5rem 0.7rem;
-
-    h2 { font-size: 1rem }
-    [role=status] p { min-height: 2rem; font-size: 0.78rem; line-height: 1rem }
-    button { min-height: clamp(1.9rem, 6vh, 2.7rem); padding-block: 0 }
-
-    /* It's tall, so it stands to the left of the eye. */
-    @media (orientation: landscape) {
-      inset: auto auto 0.4rem 0.4rem;
-      width: min(24rem, 50% + min(8vw, 13vh) - 0.6rem);
-    }
-
-    @media (orientation: landscape) and (max-width: 440px) { padding: 0.4rem }
-  }
 }

@@ -6,7 +6,7 @@ import ./words
 
 // The children are in the plaque, unless their styles find them room under the title.
 pub view Controls(caption: words.Caption, children: view()) {
-  <div class="controls">
+  <div class="controls plaque">
     children()
     <div role="status">
       <h2>{caption.headline}</h2>

@@ -15,7 +15,7 @@ const needles: List<NeedleIndex> = List.filled_by(needle_count, index => index)
 // mouseup that follows a tap would let go for the mouse.
 pub view Practice(bench: Bench) {
   <section
-    class="bench"
+    class="bench plaque"
     aria-labelledby="bench-title"
     on.pointerdown={event.stop_propagation()}
     on.mouseup={event.stop_propagation()}

@@ -10,10 +10,7 @@
   max-height: calc(100% - 2rem);
   overflow-y: auto;
   padding: 1.1rem 1.3rem 1.3rem;
-  border: 1px solid rgb(248 236 210 / 0.16);
-  border-radius: 1rem;
   outline: 0;
-  background: var(--plaque);
 }
 
 h2 { margin: 0; font-family: var(--font-heading); font-size: 1.7rem; line-height: 1.1 }

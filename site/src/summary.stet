@@ -23,7 +23,7 @@ action copy_dare(seed: Seed, score: Int) {
 
 pub view Summary(mending: Mending) {
   // The focus goes here and not to a button, where a Space that's still held would press it.
-  <section class="summary" aria-labelledby="summary-title" tabindex="-1" autofocus>
+  <section class="summary plaque" aria-labelledby="summary-title" tabindex="-1" autofocus>
     <h2 id="summary-title">{words.summary_heading(mending)}</h2>
     <p>
       <span>"Rope No. {mending.seed} scored {mending.score()} of {perfect_score}."</span>
