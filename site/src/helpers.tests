@@ -23,28 +23,6 @@ pub fn open_link(address: Str, is_full_size: Bool = false) -> BrowserTab {
 
 pub fn shrink(tab: BrowserTab) { tab.resize(320, 480) }
 
-// These fall on both sides of each size at which the styles change, and some are just off square.
-pub fn windows_that_fail(passes: fn(Int, Int) -> Bool) -> List<(Int, Int)> {
-  var failures = List<(Int, Int)>()
-  for width in [320, 375, 480, 500, 521, 600, 680, 761, 960, 1600] {
-    for height in [320, 400, 480, 520, 525, 620, 760, 970] {
-      if not passes(width, height) { failures.push((width, height)) }
-    }
-  }
-
-  failures
-}
-
-// Whether a box of words lies within the window and shows its heading, with nothing off to one
-// side.
-pub fn is_uncut(tab: BrowserTab, selector: Str) -> Bool {
-  (box, window) = (tab.bounding_box(css(selector)), tab.bounding_box(css("canvas")))
-  0.0 <= box.x <= window.width - box.width
-    and 0.0 <= box.y <= window.height - box.height
-    and tab.bounding_box(css("{selector} h2")).y >= box.y
-    and not tab.overflows_horizontally(css("{selector}, {selector} li"))
-}
-
 // A device, and where the picture should be on it, in CSS pixels. The places of the eye and the
 // patch, and the length of a step of the grid, are worked out by hand and not by the page's code.
 pub data Screen { width: Int, height: Int, density: F64, eye: Vector, patch: Vector, step: F64 }

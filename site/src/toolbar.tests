@@ -1,5 +1,5 @@
 import test_tabs { css, role, wait }
-import ./helpers { is_uncut, open_game, strain, windows_that_fail }
+import ./helpers { open_game, strain }
 
 with test_tabs
 
@@ -46,19 +46,6 @@ test "on a phone that's held sideways, the instructions open at their beginning"
   tab.click("How to play")
   wait(500ms)
   expect tab.bounding_box(css("dialog h2")).y >= tab.bounding_box(role(:dialog)).y
-}
-
-test "the instructions open with nothing cut off, in windows of every shape" {
-  set_time_limit(5m)
-  tab = open_game()
-  tab.set_frame_rate(4)
-  expect windows_that_fail((width, height) => {
-    tab.resize(width, height)
-    tab.click("How to play")
-    is_readable = is_uncut(tab, "dialog")
-    tab.click("Back to the mending")
-    is_readable
-  }) == []
 }
 
 test "the instructions say how long after the spots line up to let go, and how to practice" {

@@ -5,14 +5,16 @@ import { once } from "node:events"
 import { mkdtemp, readFile, rm } from "node:fs/promises"
 import { createServer } from "node:http"
 import { tmpdir } from "node:os"
-import { extname, join } from "node:path"
+import { dirname, extname, join } from "node:path"
 import { after } from "node:test"
 
-const types = { ".html": "text/html", ".js": "text/javascript", ".svg": "image/svg+xml" }
+const types = { ".html": "text/html", ".js": "text/javascript", ".mjs": "text/javascript", ".svg": "image/svg+xml" }
 
+// It serves this folder beside the site, so that the page can import promises.mjs.
 const server = createServer(async (request, response) => {
   const path = new URL(request.url, "http://site").pathname.replace(/\/$/, "/index.html")
-  const body = await readFile(join(process.env.SITE, path)).catch(() => null)
+  const root = path.startsWith("/support/") ? dirname(import.meta.dirname) : process.env.SITE
+  const body = await readFile(join(root, path)).catch(() => null)
   response.writeHead(body ? 200 : 404, { "content-type": types[extname(path)] ?? "text/plain" })
   response.end(body)
 })
@@ -160,6 +162,7 @@ class Tab {
     return (await this.colors(box)).map((row) => row.map(luminance))
   }
 
+  brokenPromises() { return this.run(async () => (await import("/support/promises.mjs")).brokenPromises()) }
   scale() { return this.run(() => visualViewport.scale) }
   strain() { return this.run(() => document.querySelector("progress").value) }
 

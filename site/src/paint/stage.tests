@@ -1,12 +1,29 @@
+// That the picture is drawn where its framing says. That nothing then lies over it, and the rest of
+// what the layout promises in every window, is in test/support/promises.mjs.
+import json { Json }
 import test_tabs { BoundingBox, BrowserTab, TestColor, css, wait }
-import ../helpers {
-  color_at, is_open, is_uncut, needle_at, open_game, open_link, play_holds, thrust_after,
-  windows_that_fail,
-}
+import ../helpers { color_at, is_open, needle_at, open_game, open_link, play_holds, thrust_after }
 import ../needle { Needle }
 import ../smithy
 
 with test_tabs
+
+data Windows { widths: List<Int>, heights: List<Int> }
+Windows is Json
+
+const windows_file: Str = embed "../../../test/support/windows.json"
+
+fn windows_that_fail(passes: fn(Int, Int) -> Bool) -> List<(Int, Int)> {
+  windows = json.decode<Windows>(windows_file)
+  var failures = List<(Int, Int)>()
+  for width in windows.widths {
+    for height in windows.heights {
+      if not passes(width, height) { failures.push((width, height)) }
+    }
+  }
+
+  failures
+}
 
 // A point of the stage in the window, and the length of a step there.
 data Place { center: Vector, step: F64 }
@@ -24,41 +41,24 @@ fn show_in(tab: BrowserTab, width: Int, height: Int, subject: Subject) -> Place 
   }
 }
 
-// Whether everything within this many steps is in the window, with no words or buttons over it.
-fn is_in_sight(tab: BrowserTab, place: Place, steps: F64) -> Bool {
-  (center, reach) = (place.center, steps * place.step)
-  window = tab.bounding_box(css("canvas"))
-  covers = tab.bounding_boxes(css(".controls, .bench, .summary, h1, .tally > *, .toolbar"))
-  reach <= center.x <= window.width - reach
-    and reach <= center.y <= window.height - reach
-    and covers.all(cover => (nearest_in(cover, center) - center).length() >= reach)
-}
-
-fn nearest_in(box: BoundingBox, point: Vector) -> Vector {
-  at(point.x.clamp(box.x, box.x + box.width), point.y.clamp(box.y, box.y + box.height))
-}
-
-// These two read the pixels as well, to be sure that the thing is drawn where it's looked for.
-fn shows_whole_eye(tab: BrowserTab, needle: Needle, width: Int, height: Int) -> Bool {
+fn draws_eye_in_place(tab: BrowserTab, needle: Needle, width: Int, height: Int) -> Bool {
   has_bench = tab.count(css(".bench")) == 1
   place = show_in(tab, width, height, if has_bench { :eye_and_rope } else { :eye })
   top_hole = needle.eye.holes.min_by(hole => hole.y - hole.radius) else panic("an eye has holes")
   rim = at(F64(top_hole.x), F64(top_hole.y - top_hole.radius))
   is_open(color_at(tab, place.center + (rim + at(0, 8)) * place.step))
     and not is_open(color_at(tab, place.center + (rim - at(0, 8)) * place.step))
-    and is_in_sight(tab, place, 175)
 }
 
-fn shows_whole_patch(tab: BrowserTab, width: Int, height: Int) -> Bool {
+fn draws_patch_in_place(tab: BrowserTab, width: Int, height: Int) -> Bool {
   place = show_in(tab, width, height, :patch)
   on_hoop = [at(0, -290), at(-290, 0), at(290, 0)].map(point => place.center + point * place.step)
   on_hoop.all(point => color_at(tab, point).r > color_at(tab, point).b + 50)
-    and is_in_sight(tab, place, 275)
 }
 
-test "in a small window, the controls leave the eye in sight" {
+test "in a small window, the eye is drawn where it was raised to" {
   set_time_limit(2m)
-  expect shows_whole_eye(open_game(), needle_at(0), 600, 550)
+  expect draws_eye_in_place(open_game(), needle_at(0), 600, 550)
 }
 
 // The hat reaches from 250 above the bridge of his nose to 70 above it, and 195 to each side.
@@ -75,39 +75,26 @@ test "on an upright phone, the tally is clear of the giant's hat" {
   }
 }
 
-test "on half of a monitor, and on a short phone, the summary leaves the patch in sight" {
+test "on half of a monitor, and on a short phone, the patch is drawn where it was raised to" {
   set_time_limit(2m)
   tab = open_game()
   play_holds(tab, [400, 400])
   wait(500ms)
-  expect [(960, 970), (375, 553)].filter(((x, y)) => not shows_whole_patch(tab, x, y)) == []
+  expect [(960, 970), (375, 553)].filter(((x, y)) => not draws_patch_in_place(tab, x, y)) == []
 }
 
 // The last needle has the longest caption.
-test "the eye and the controls are wholly in sight, in windows of every shape" {
+test "in every window, the eye is drawn where the controls leave room" {
   set_time_limit(5m)
   tab = open_game()
   play_holds(tab, [2950, 3300, 3350, 3800, 4000])
   wait(500ms)
   needle = needle_at(5)
-  expect windows_that_fail((width, height) => {
-    shows_whole_eye(tab, needle, width, height) and is_uncut(tab, ".controls")
-  }) == []
-}
-
-// Whether the tally's words take two lines at most, in the window and clear of all the others.
-fn has_room_for_the_tally(tab: BrowserTab) -> Bool {
-  (words, window) = (tab.bounding_box(css(".tally p")), tab.bounding_box(css("canvas")))
-  others = tab.bounding_boxes(css("h1, .toolbar, .tally li, .controls [role=status]"))
-  0.0 <= words.x <= window.width - words.width
-    and words.height < 3.0 * tab.bounding_box(css(".tally span")).height
-    and not others.any(other => other.overlaps(words))
-    and tab.bounding_boxes(css(".tally li")).all(seam => seam.width == seam.height)
-    and not tab.overflows_horizontally(css(".tally"))
+  expect windows_that_fail((width, height) => draws_eye_in_place(tab, needle, width, height)) == []
 }
 
 // Eleven strands have the longest tally.
-test "the eye and a thin rope's tally are wholly in sight, in windows of every shape" {
+test "in every window, the eye is drawn where a thin rope's tally leaves room" {
   set_time_limit(5m)
   tab = open_game()
   play_holds(tab, [3150])
@@ -115,11 +102,7 @@ test "the eye and a thin rope's tally are wholly in sight, in windows of every s
   expect tab.is_visible("11 strands left, kinks at 4.9 seconds")
   yarns = needle_at(0).thread(3150).passed.map(strand => strand.yarn)
   needle = smithy.challenge(7, 1, yarns).needle
-  expect windows_that_fail((width, height) => {
-    shows_whole_eye(tab, needle, width, height)
-      and is_uncut(tab, ".controls")
-      and has_room_for_the_tally(tab)
-  }) == []
+  expect windows_that_fail((width, height) => draws_eye_in_place(tab, needle, width, height)) == []
 }
 
 test "on an upright phone, the plaque stays where it is as the tally gains the kink's time" {
@@ -132,35 +115,16 @@ test "on an upright phone, the plaque stays where it is as the tally gains the k
 }
 
 // A perfect patch has the widest summary.
-test "the patch and the summary are wholly in sight, in windows of every shape" {
+test "in every window, the patch is drawn where the summary leaves room" {
   set_time_limit(5m)
   tab = open_game()
   play_holds(tab, [2950, 3300, 3350, 3800, 4000, 4450])
   wait(500ms)
-  expect windows_that_fail((width, height) => {
-    shows_whole_patch(tab, width, height) and is_uncut(tab, ".summary")
-  }) == []
-}
-
-// Whether each part of the bench and the plaque is in the window, and clear of all the others.
-fn has_room_for_the_bench(tab: BrowserTab) -> Bool {
-  window = tab.bounding_box(css("canvas"))
-  parts = tab.bounding_boxes(
-    css(
-      "h1, .toolbar, .bench h3, [role=tab], .counts div, .track, .gauge span, figcaption, .tools > *, .controls [role=status], progress, #twist"
-    )
-  )
-  parts.size == 22
-    and parts.all(
-      part => 0.0 <= part.x <= window.width - part.width
-        and 0.0 <= part.y <= window.height - part.height
-    )
-    and parts.all(part => parts.count(other => other.overlaps(part)) == 1)
-    and not tab.overflows_horizontally(css(".bench"))
+  expect windows_that_fail((width, height) => draws_patch_in_place(tab, width, height)) == []
 }
 
 // "Back to the patch" is the longer way out, and the serpent has the longest caption.
-test "the eye and the bench are wholly in sight, in windows of every shape" {
+test "in every window, the eye is drawn where the bench leaves room" {
   set_time_limit(5m)
   tab = open_game()
   play_holds(tab, [400, 400])
@@ -168,11 +132,7 @@ test "the eye and the bench are wholly in sight, in windows of every shape" {
   for ms in [400, 3800] { thrust_after(tab, ms) }
   wait(3s)
   needle = needle_at(3)
-  expect windows_that_fail((width, height) => {
-    shows_whole_eye(tab, needle, width, height)
-      and is_uncut(tab, ".controls")
-      and has_room_for_the_bench(tab)
-  }) == []
+  expect windows_that_fail((width, height) => draws_eye_in_place(tab, needle, width, height)) == []
 }
 
 test "on a phone, the bench's buttons stay where they are as the caption changes" {
