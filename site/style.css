@@ -17,17 +17,31 @@
 }
 
 /* The window chooses the layout, and every size in it is in rems. So a rem follows the browser's
-   font past 16 pixels only as far as `--room`, which is the most that this layout can take. */
+   font past 16 pixels only as far as `--room`, which is the most that this layout can take.
+
+   A limit of 5vh keeps the window at least 100 / 5 = 20rem tall, and the others are read the same
+   way. Raising one brings on the fault that's named beside it, which test/layout.mjs or
+   test/font_size.mjs finds. Lowering one only makes a large font smaller than it need be. */
 :root {
   font-size: min(1rem, max(16px, var(--room)));
-  --game-room: min(3vw, 5vh);
   --room: var(--game-room);
 
-  /* The summary could scroll, but its buttons should stay in sight. */
+  /* 33rem by 20rem, which holds the whole plaque's 31rem and is as tall as the smallest window at
+     16 pixels. With less, the bench runs into the title. practice.css has one more limit. */
+  --game-room: min(3vw, 5vh);
+
+  /* 3.4vh is 29.4rem, for the 27rem that the summary takes in one column, and its margins. With less
+     it scrolls, and hides its buttons. The 18px is for short windows, where it has its compact
+     look. 2.5vw is 40rem, so that its 45% stays 18rem wide, and no test depends on that. */
   &:has(.summary) { --room: min(2.5vw, max(3.4vh, 18px), 5vh) }
 
   @media (max-aspect-ratio: 1) {
+    /* 21.7rem, for the tally's row: 10.2 of seams, 7.3 for "kinks at 4.9 seconds", and 3.8 of the
+       plaque's padding and margins. With less, the kink's time is cut off. */
     --game-room: 4.6vw;
+
+    /* 20rem wide, or the title would run into the toolbar. 33rem tall, so that the summary's 56% holds
+       the 16.5rem that it takes on a phone, and no test depends on that. */
     &:has(.summary) { --room: min(5vw, 3vh) }
   }
 }
@@ -76,7 +90,9 @@ h1 {
 @media (orientation: landscape) {
   .toasts { max-width: calc(50% - 1.5rem) }
 
-  /* Here the plaque is near the middle, and a message that stays has to leave its strain bar clear. */
+  /* Here the plaque is centered on 47% of the width, and its strain bar ends 4.5rem past that. A
+     message ends 1rem from the right, so one that's 53% - 6rem wide begins half a rem clear of the bar.
+     A wider one would cover some of it, which test/strain_bar.mjs finds. */
   @media (min-height: 521px) {
     main:has(.controls) .toasts { max-width: min(50% - 1.5rem, 53% - 6rem) }
   }

@@ -17,6 +17,10 @@
   cursor: auto;
 }
 
+/* This limits a large font, as style.css explains. The bench has to end above the controls or to the
+   left of them, and test/layout.mjs finds it lying over them if either number is raised.
+   - 2.6vh is 38.5rem. The bench reaches about 25rem down, and the controls 10.5rem up.
+   - 1.42vw is 70.4rem. The bench ends 17rem across, and they begin at 47% - 15.5rem, or 17.6rem. */
 :root:has(.bench) { --room: min(max(2.6vh, 1.42vw), var(--game-room)) }
 
 .picker { display: grid; gap: 0.5rem; align-items: center }
