@@ -2,7 +2,10 @@
 // what the layout promises in every window, is in test/support/promises.mjs.
 import json { Json }
 import test_tabs { BoundingBox, BrowserTab, TestColor, css, wait }
-import ../helpers { color_at, is_open, needle_at, open_game, open_link, play_holds, thrust_after }
+import ../helpers {
+  caption, color_at, is_open, needle_at, open_game, open_link, play_holds, thrust_after,
+  wait_for_next_needle,
+}
 import ../needle { Needle }
 import ../smithy
 
@@ -140,10 +143,12 @@ test "on a phone, the bench's buttons stay where they are as the caption changes
   tab = open_link("/?rope=7&practice=4")
   for (width, height) in [(320, 480), (390, 844), (568, 320)] {
     tab.resize(width, height)
-    tab.click(css("[role=tab]:nth-child(4)"))
-    before = tab.bounding_box("Show me")
+    expect caption(tab)[0] == "Practice: the serpent"
+    before = tab.bounding_boxes(css(".bench button"))
     thrust_after(tab, 400)
-    expect tab.bounding_box("Show me") == before
+    expect caption(tab)[1] == "You let go 3.40 seconds early."
+    expect tab.bounding_boxes(css(".bench button")) == before
+    wait_for_next_needle()
   }
 }
 
