@@ -1,12 +1,11 @@
 import test_tabs { BoundingBox, BrowserTab, TestColor, css, wait }
-import ./helpers {
-  caption, color_at, color_on_needle, desktop, hold_for, is_green, is_in_eye, is_open, is_red,
-  laptop, move_to, needle_at, open_game, open_link, play_holds, sideways_phone, thrust_after,
-  upright_phone,
-}
 import ./needle { landing }
 import ./paint/stage
 import ./smithy
+import ./testing/pixels { color_at, color_on_needle, is_green, is_open, is_red }
+import ./testing/playing { caption, hold_for, open_game, open_link, play_holds, thrust_after }
+import ./testing/rules { is_in_eye, needle_at }
+import ./testing/screens { desktop, laptop, move_to, sideways_phone, upright_phone }
 import ./vector { at }
 
 with test_tabs

@@ -1,7 +1,7 @@
-import ./helpers { needle_at }
 import ./needle { Timing }
 import ./play { flight_ms, verdict_ms }
 import ./rope { Release }
+import ./testing/rules { needle_at }
 
 // On rope 7, this is the coral, whose sweet spot is 4472.
 fn coral() -> Bench { Bench(7, 5) }

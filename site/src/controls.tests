@@ -1,5 +1,5 @@
 import test_tabs { css, role, wait }
-import ./helpers {
+import ./testing/playing {
   caption, hold_for, open_game, open_link, play_holds, strain, tally, thrust_after,
   wait_for_next_needle,
 }

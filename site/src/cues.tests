@@ -1,4 +1,4 @@
-import ./helpers { game_holding }
+import ./testing/rules { game_holding }
 
 // How many times the cue changes in the next second.
 fn cues_in_a_second(edit game: Play) -> Int {

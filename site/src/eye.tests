@@ -1,4 +1,4 @@
-import ./helpers { is_in_eye }
+import ./testing/rules { is_in_eye }
 
 fn disc(x: Int, y: Int, radius: Int) -> Disc { Disc { x, y, radius } }
 

@@ -1,6 +1,6 @@
-import ./helpers { needle_at }
 import ./rope { Strand }
 import ./smithy { NeedleIndex, Seed }
+import ./testing/rules { needle_at }
 
 test place_of {
   -1472 => 0

@@ -1,10 +1,12 @@
 import test_tabs { BrowserTab, TestColor, css, role, wait }
-import ./helpers {
-  caption, color_on_needle, desktop, hold_for, is_green, move_to, needle_at, open_link, play_holds,
-  shrink, strain, thrust_after, wait_for_next_needle,
-}
 import ./needle { landing }
 import ./rope { Release }
+import ./testing/pixels { color_on_needle, is_green }
+import ./testing/playing {
+  caption, hold_for, open_link, play_holds, strain, thrust_after, wait_for_next_needle,
+}
+import ./testing/rules { needle_at }
+import ./testing/screens { desktop, move_to, shrink }
 
 with test_tabs
 

@@ -1,5 +1,5 @@
 import test_tabs { role, wait }
-import ./helpers { hold_for, open_game, play_holds }
+import ./testing/playing { hold_for, open_game, play_holds }
 
 // Its notes never fade, so it takes no care in timing to catch one that's left sounding.
 type FakeSpeaker { sounding: Int = 0 }

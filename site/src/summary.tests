@@ -1,6 +1,6 @@
 import math { tau }
 import test_tabs { BrowserTab, css, wait }
-import ./helpers { caption, open_game, play_holds, strain }
+import ./testing/playing { caption, open_game, play_holds, strain }
 import ./vector { at }
 
 with test_tabs

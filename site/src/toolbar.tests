@@ -1,5 +1,5 @@
 import test_tabs { css, role, wait }
-import ./helpers { open_game, strain }
+import ./testing/playing { open_game, strain }
 
 with test_tabs
 

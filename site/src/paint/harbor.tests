@@ -1,5 +1,6 @@
 import test_tabs
-import ../helpers { color_at, open_game }
+import ../testing/pixels { color_at }
+import ../testing/playing { open_game }
 
 with test_tabs
 

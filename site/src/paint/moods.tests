@@ -1,4 +1,4 @@
-import ../helpers { game_holding }
+import ../testing/rules { game_holding }
 
 // On rope 4, a hold of 400 leaves one strand, which kinks at 3900.
 test "the giant strains over a lone strand as he does over a whole rope whose bar is as full" {

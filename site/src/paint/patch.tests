@@ -1,5 +1,7 @@
 import test_tabs { BrowserTab, css, wait }
-import ../helpers { Screen, color_at, desktop, move_to, open_game, play_holds, upright_phone }
+import ../testing/pixels { color_at }
+import ../testing/playing { open_game, play_holds }
+import ../testing/screens { Screen, desktop, move_to, upright_phone }
 
 with test_tabs
 

@@ -2,12 +2,13 @@
 // what the layout promises in every window, is in test/support/promises.mjs.
 import json { Json }
 import test_tabs { BoundingBox, BrowserTab, TestColor, css, wait }
-import ../helpers {
-  caption, color_at, is_open, needle_at, open_game, open_link, play_holds, thrust_after,
-  wait_for_next_needle,
-}
 import ../needle { Needle }
 import ../smithy
+import ../testing/pixels { color_at, is_open }
+import ../testing/playing {
+  caption, open_game, open_link, play_holds, thrust_after, wait_for_next_needle,
+}
+import ../testing/rules { needle_at }
 
 with test_tabs
 

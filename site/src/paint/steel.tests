@@ -1,10 +1,12 @@
 import test_tabs { BrowserTab }
-import ../helpers {
-  Screen, color_on_needle, desktop, hold_for, is_in_eye, is_open, laptop, move_to, open_game,
-  play_holds, shrink, sideways_phone, upright_phone, wait_for_next_needle,
-}
 import ../mending { Mending }
 import ../smithy
+import ../testing/pixels { color_on_needle, is_open }
+import ../testing/playing { hold_for, open_game, play_holds, wait_for_next_needle }
+import ../testing/rules { is_in_eye }
+import ../testing/screens {
+  Screen, desktop, laptop, move_to, shrink, sideways_phone, upright_phone,
+}
 
 with test_tabs
 

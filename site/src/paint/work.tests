@@ -1,5 +1,7 @@
 import test_tabs { BrowserTab, TestColor, wait }
-import ../helpers { color_on_needle, game_holding, hold_for, needle_at, open_game }
+import ../testing/pixels { color_on_needle }
+import ../testing/playing { hold_for, open_game }
+import ../testing/rules { game_holding, needle_at }
 
 with test_tabs
 
