@@ -4,7 +4,7 @@ import ./paint/stage
 import ./smithy
 import ./testing/pixels { color_at, color_on_needle, is_green, is_open, is_red }
 import ./testing/playing { caption, hold_for, open_game, open_link, play_holds, thrust_after }
-import ./testing/rules { is_in_eye, needle_at }
+import ./testing/rules { is_in_eye, is_off_the_edge, needle_at }
 import ./testing/screens { desktop, laptop, move_to, sideways_phone, upright_phone }
 import ./vector { at }
 
@@ -67,11 +67,7 @@ test "the eye that's drawn is the eye that the rules use" {
   eye = needle_at(0).eye
   for y in -150..=150 by 25 {
     for x in -125..=125 by 25 {
-      is_on_edge = [(2, 0), (-2, 0), (0, 2), (0, -2)].any(((right, down)) => {
-        is_in_eye(eye, x + right, y + down) != is_in_eye(eye, x, y)
-      })
-
-      if not is_on_edge {
+      if is_off_the_edge(eye, x, y) {
         expect is_open(color_on_needle(tab, x, y)) == is_in_eye(eye, x, y)
       }
     }

@@ -1,20 +1,10 @@
 import ./needle { Timing }
 import ./play { flight_ms, verdict_ms }
 import ./rope { Release }
-import ./testing/rules { needle_at }
+import ./testing/rules { needle_at, pass, press_for, release_after }
 
 // On rope 7, this is the coral, whose sweet spot is 4472.
 fn coral() -> Bench { Bench(7, 5) }
-
-fn pass(edit bench: Bench, ms: Size) {
-  for _ in 0..ms / 10 { bench.advance(10) }
-}
-
-fn hold(edit bench: Bench, ms: Size) {
-  bench.press()
-  pass(edit bench, ms)
-  bench.release()
-}
 
 fn passed_count(bench: Bench) -> Int? {
   if bench.turn.phase is :landed(_, threading) { threading.passed.size } else { none }
@@ -22,7 +12,7 @@ fn passed_count(bench: Bench) -> Int? {
 
 // Gives how many strands passed, which is none after a kink or a tap.
 fn try_hold(edit bench: Bench, ms: Size) -> Int? {
-  hold(edit bench, ms)
+  release_after(edit bench, ms)
   pass(edit bench, flight_ms)
   passed_count(bench)
 }
@@ -49,8 +39,7 @@ test "each landing or kink is a try, and the last five landings are marked" {
     == [(4500, true), (4550, false), (3000, false), (4450, true), (4600, false)]
 
   expect try_hold(edit bench, 200) == none
-  bench.press()
-  pass(edit bench, 4450)
+  press_for(edit bench, 4450)
   bench.interrupt()
   pass(edit bench, 1000)
   expect bench.tries() == tries
@@ -59,17 +48,15 @@ test "each landing or kink is a try, and the last five landings are marked" {
 test "a kink ends a run of clean tries, and holding on doesn't kink again" {
   var bench = coral()
   expect try_hold(edit bench, 4450) == 12
-  bench.press()
-  pass(edit bench, 20_000)
+  press_for(edit bench, 20_000)
   expect bench.tries()
     == Tries { count: 2, clean: 1, run: 0, marks: [Timing { late_ms: -22, is_clean: true }] }
 }
 
 test "a press that's held from the flight waits out the verdict, and a fresh one ends it" {
   var bench = coral()
-  hold(edit bench, 4450)
-  bench.press()
-  pass(edit bench, flight_ms + verdict_ms - 10)
+  release_after(edit bench, 4450)
+  press_for(edit bench, flight_ms + verdict_ms - 10)
   expect passed_count(bench) == 12
   pass(edit bench, 10)
   expect bench.turn.phase == :twisting(0)
@@ -83,14 +70,13 @@ test "a press that's held from the flight waits out the verdict, and a fresh one
 test "a switch breaks a hold, does nothing in flight, and keeps each needle's counts" {
   var bench = coral()
   expect try_hold(edit bench, 4550) == 8
-  bench.press()
-  pass(edit bench, 1000)
+  press_for(edit bench, 1000)
   bench.switch_to(4)
   bench.release()
   expect bench.turn.phase == :slack(0) and bench.tries() == Tries {}
   expect bench.band == Band { first: 3938, last: 4042 }
 
-  hold(edit bench, 4100)
+  release_after(edit bench, 4100)
   bench.switch_to(5)
   pass(edit bench, flight_ms)
   expect bench.index() == 4 and passed_count(bench) == 8
@@ -136,8 +122,7 @@ test "once the giant has let go, his rope lands whatever is done, and still isn'
   bench.interrupt()
   bench.show_me()
   bench.switch_to(0)
-  bench.press()
-  pass(edit bench, flight_ms)
+  press_for(edit bench, flight_ms)
   expect passed_count(bench) == 12 and bench.tries() == Tries {}
   pass(edit bench, verdict_ms + 5000)
   expect bench.tries() == Tries { count: 1 }

@@ -1,16 +1,8 @@
-fn pass(edit play: Play, ms: Size) {
-  for _ in 0..ms / 10 { play.advance(10) }
-}
-
-fn hold(edit play: Play, ms: Size) {
-  play.press()
-  pass(edit play, ms)
-}
+import ./testing/rules { pass, press_for, release_after, whole_rope }
 
 test "a release thrusts the rope, which unwinds on the way and is judged on arrival" {
   var play = Play(7)
-  hold(edit play, 3000)
-  play.release()
+  release_after(edit play, 3000)
   expect play.twist() == 3000
   pass(edit play, 190)
   expect play.twist() == 2865 and play.mending.seams.is_empty()
@@ -24,15 +16,14 @@ test "a release thrusts the rope, which unwinds on the way and is judged on arri
 
 test "a tap thrusts nothing" {
   var play = Play(7)
-  hold(edit play, 290)
-  play.release()
+  release_after(edit play, 290)
   pass(edit play, 1000)
   expect play.phase == :slack(0) and play.was_tapped and play.mending.seams.is_empty()
 }
 
 test "the rope kinks after five seconds, and holding on doesn't kink the next seam" {
   var play = Play(7)
-  hold(edit play, 4990)
+  press_for(edit play, 4990)
   expect play.phase == :twisting(4990)
   pass(edit play, 10)
   expect play.phase is :kinked(_)
@@ -43,7 +34,7 @@ test "the rope kinks after five seconds, and holding on doesn't kink the next se
 
 test "an interrupted hold lets the rope go slack" {
   var play = Play(7)
-  hold(edit play, 3000)
+  press_for(edit play, 3000)
   play.interrupt()
   play.release()
   pass(edit play, 500)
@@ -53,8 +44,7 @@ test "an interrupted hold lets the rope go slack" {
 test "two quick taps don't add up to a thrust" {
   var play = Play(7)
   for _ in 0..2 {
-    hold(edit play, 290)
-    play.release()
+    release_after(edit play, 290)
     pass(edit play, 20)
   }
 
@@ -64,22 +54,21 @@ test "two quick taps don't add up to a thrust" {
 
 test "a hold that follows a broken one has its full five seconds" {
   var play = Play(7)
-  hold(edit play, 4900)
+  press_for(edit play, 4900)
   play.interrupt()
-  hold(edit play, 4990)
+  press_for(edit play, 4990)
   expect play.phase == :twisting(4990)
 }
 
 test "a press during the verdict starts the next twist, if it's still held" {
   var play = Play(7)
-  hold(edit play, 5000)
-  hold(edit play, verdict_ms + 100)
+  press_for(edit play, 5000)
+  press_for(edit play, verdict_ms + 100)
   expect play.phase == :twisting(100)
 }
 
 fn sew(edit play: Play, ms: Size) {
-  hold(edit play, ms)
-  play.release()
+  release_after(edit play, ms)
   pass(edit play, flight_ms + verdict_ms)
 }
 
@@ -90,7 +79,7 @@ test "a thin rope thrusts until 1 ms before its own kink, which brings the next 
   var play = Play(seed)
   sew(edit play, first_hold)
   for _ in 0..2 {
-    hold(edit play, kink_ms - 10)
+    press_for(edit play, kink_ms - 10)
     play.advance(9)
     var let_go = copy play
     let_go.release()
@@ -188,7 +177,7 @@ fn play_out(edit play: Play, turn: Hold) {
 
 test "a game agrees with a plain account of its holds" (seed: Seed, turns: [Hold]) {
   var play = Play(seed)
-  var yarns: List<rope.Yarn> = List.filled_by(12, yarn => yarn)
+  var yarns = whole_rope()
   var seams = List<List<rope.Yarn>>()
   for turn in turns {
     if seams.size == 6 or yarns.is_empty() { break }

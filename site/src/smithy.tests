@@ -1,8 +1,7 @@
 import ./needle { landing }
 import ./rope { latest_kink, least_release, strand_count, tip_radius }
+import ./testing/rules { whole_rope }
 import ./vector { polar }
-
-fn whole_rope() -> List<Yarn> { List.filled_by(strand_count, yarn => yarn) }
 
 test "every motif has a place for each strand" {
   for motif in Motif.all {

@@ -3,19 +3,12 @@ import ../mending { Mending }
 import ../smithy
 import ../testing/pixels { color_on_needle, is_open }
 import ../testing/playing { hold_for, open_game, play_holds, wait_for_next_needle }
-import ../testing/rules { is_in_eye }
+import ../testing/rules { is_in_eye, is_off_the_edge, whole_rope }
 import ../testing/screens {
   Screen, desktop, laptop, move_to, shrink, sideways_phone, upright_phone,
 }
 
 with test_tabs
-
-// A pixel on the eye's edge is a blend of steel and of what's beyond, so it says nothing.
-fn is_off_the_edge(eye: Eye, x: Int, y: Int) -> Bool {
-  [(2, 0), (-2, 0), (0, 2), (0, -2), (2, 2), (2, -2), (-2, 2), (-2, -2)].all(((right, down)) => {
-    is_in_eye(eye, x + right, y + down) == is_in_eye(eye, x, y)
-  })
-}
 
 // Points four steps to either side of the edge, wherever some rows and columns cross it.
 fn points_by_the_edge(eye: Eye) -> List<(Int, Int)> {
@@ -65,7 +58,7 @@ test "each eye of a thinned rope is drawn as the rules have it, on screens of ea
   var lost_seat_points = 0
   for screen in [upright_phone, sideways_phone, laptop, desktop, upright_phone] {
     eye = (mending.next else panic("the patch is finished")).needle.eye
-    whole_eye = smithy.challenge(4242, mending.seams.size, Mending(4242).survivors).needle.eye
+    whole_eye = smithy.challenge(4242, mending.seams.size, whole_rope()).needle.eye
     (edge, lost_seats) = (points_by_the_edge(eye), points_in_lost_seats(eye, whole_eye))
     lost_seat_points += lost_seats.size
 
