@@ -464,3 +464,17 @@ test "the advice on chalk goes by whether it marks every strand that's left" {
   expect caption(tab)[1]
     == "The chalk is running out, and marks only 1 strand. Watch the spots too."
 }
+
+test "on a phone, the bench's buttons stay where they are as the caption changes" {
+  set_time_limit(2m)
+  tab = open_link("/?rope=7&practice=4")
+  for (width, height) in [(320, 480), (390, 844), (568, 320)] {
+    tab.resize(width, height)
+    expect caption(tab)[0] == "Practice: the serpent"
+    before = tab.bounding_boxes(css(".bench button"))
+    thrust_after(tab, 400)
+    expect caption(tab)[1] == "You let go 3.40 seconds early."
+    expect tab.bounding_boxes(css(".bench button")) == before
+    wait_for_next_needle()
+  }
+}

@@ -1,24 +1,9 @@
-import math { tau }
-import test_tabs { BrowserTab, css, wait }
+import test_tabs { css, wait }
 import ./testing/playing { caption, open_game, play_holds, strain }
-import ./vector { at }
 
 with test_tabs
 
-// How many strands thick the second stitch of a side is drawn, where it lies on the dark denim. A
-// strand is three pixels wide.
-fn drawn_thickness(tab: BrowserTab, side: Int) -> Int {
-  var bright_pixels = 0
-  for along in -40..0 {
-    point = at(960, 400) + at(F64(along), -186).turned(F64(side) * tau / 6.0)
-    color = tab.color_at(css("canvas"), point.x, point.y)
-    if max(color.r, color.g) > 115 { bright_pixels += 1 }
-  }
-
-  (bright_pixels + 1) / 3
-}
-
-test "the finished patch and its list show how thick each seam was, and how its release went" {
+test "the summary says how thick each seam was, and how its release went" {
   set_time_limit(5m)
   tab = open_game()
   play_holds(tab, [2950, 3400, 5100, 3950, 4100, 3550])
@@ -32,13 +17,6 @@ test "the finished patch and its list show how thick each seam was, and how its 
   ]
   expect tab.texts(css(".summary h2")) == ["It’ll hold till Tuesday"]
   expect tab.is_visible("Rope No. 7 scored 33 of 72.")
-
-  wait(2500ms)
-  tab.resize(1280, 800)
-  wait(100ms)
-  for (side, strands) in [(0, 12), (1, 9), (3, 5), (4, 4), (5, 3)] {
-    expect drawn_thickness(tab, side) == strands
-  }
 }
 
 test "four strands kink at 4.2 seconds, before a whole rope's sweet spot at the coral" {

@@ -101,3 +101,28 @@ test "on an upright phone, a patch that ran out of rope has 0 beside the seams t
   expect numbers_on_patch(tab, upright_phone, 0.88)
     == Numbers { score: "17", out_of: "72", seams: ["8", "8", "1", "0", "0", "0"] }
 }
+
+// How many strands thick the second stitch of a side is drawn, where it lies on the dark denim. A
+// strand is three pixels wide.
+fn drawn_thickness(tab: BrowserTab, side: Int) -> Int {
+  var bright_pixels = 0
+  for along in -40..0 {
+    point = at(960, 400) + at(F64(along), -186).turned(F64(side) * tau / 6.0)
+    color = tab.color_at(css("canvas"), point.x, point.y)
+    if max(color.r, color.g) > 115 { bright_pixels += 1 }
+  }
+
+  (bright_pixels + 1) / 3
+}
+
+test "each stitch is as many strands thick as its seam" {
+  set_time_limit(5m)
+  tab = open_game()
+  play_holds(tab, [2950, 3400, 5100, 3950, 4100, 3550])
+  wait(2500ms)
+  tab.resize(1280, 800)
+  wait(100ms)
+  for (side, strands) in [(0, 12), (1, 9), (3, 5), (4, 4), (5, 3)] {
+    expect drawn_thickness(tab, side) == strands
+  }
+}

@@ -5,9 +5,7 @@ import test_tabs { BoundingBox, BrowserTab, TestColor, css, wait }
 import ../needle { Needle }
 import ../smithy
 import ../testing/pixels { color_at, is_open }
-import ../testing/playing {
-  caption, open_game, open_link, play_holds, thrust_after, wait_for_next_needle,
-}
+import ../testing/playing { open_game, open_link, play_holds, thrust_after }
 import ../testing/rules { needle_at }
 
 with test_tabs
@@ -139,20 +137,6 @@ test "in every window, the eye is drawn where the bench leaves room" {
   expect windows_that_fail((width, height) => draws_eye_in_place(tab, needle, width, height)) == []
 }
 
-test "on a phone, the bench's buttons stay where they are as the caption changes" {
-  set_time_limit(2m)
-  tab = open_link("/?rope=7&practice=4")
-  for (width, height) in [(320, 480), (390, 844), (568, 320)] {
-    tab.resize(width, height)
-    expect caption(tab)[0] == "Practice: the serpent"
-    before = tab.bounding_boxes(css(".bench button"))
-    thrust_after(tab, 400)
-    expect caption(tab)[1] == "You let go 3.40 seconds early."
-    expect tab.bounding_boxes(css(".bench button")) == before
-    wait_for_next_needle()
-  }
-}
-
 // The rows of a column that have rope in them, and not the giant's dark coat, down to the bench.
 fn rows_of_rope(tab: BrowserTab, x: F64) -> List<F64> {
   bench_top = tab.bounding_box(css(".controls")).y
@@ -175,4 +159,29 @@ test "on a tall phone, the strands join above the bench, whether slack or twiste
 test "on a short phone, the eye isn't shrunk to show the rope above the bench" {
   (window, plaque) = (at(360, 640), Rect { x: 12, y: 370, width: 336, height: 258 })
   expect framing(window, plaque, :eye_and_rope) == framing(window, plaque, :eye)
+}
+
+test "on a phone, held either way, the controls fit and leave the eye clear" {
+  set_time_limit(2m)
+  tab = open_game()
+  for (width, height) in [(360, 640), (390, 844), (844, 390)] {
+    tab.resize(width, height)
+    wait(100ms)
+    window = at(F64(width), F64(height))
+
+    // There's no plaque here, since on these phones the picture shouldn't have to make way for it.
+    standing = framing(window, none, :eye)
+    corner = standing.corner + (standing.stage.eye - at(190, 190)) * standing.scale
+    side = 380.0 * standing.scale
+    controls = tab.bounding_box(css(".controls"))
+    expect not controls.overlaps(BoundingBox {
+      x: corner.x,
+      y: corner.y,
+      width: side,
+      height: side,
+    })
+
+    expect controls.x >= 0.0 and controls.x + controls.width <= window.x
+    expect not tab.overflows_horizontally(css(".controls"))
+  }
 }

@@ -3,7 +3,7 @@ import ../mending { Mending }
 import ../smithy
 import ../testing/pixels { color_on_needle, is_open }
 import ../testing/playing { hold_for, open_game, play_holds, wait_for_next_needle }
-import ../testing/rules { is_in_eye, is_off_the_edge, whole_rope }
+import ../testing/rules { is_in_eye, is_off_the_edge, needle_at, whole_rope }
 import ../testing/screens {
   Screen, desktop, laptop, move_to, shrink, sideways_phone, upright_phone,
 }
@@ -72,4 +72,20 @@ test "each eye of a thinned rope is drawn as the rules have it, on screens of ea
   }
 
   expect lost_seat_points > 50
+}
+
+test "the eye that's drawn is the eye that the rules use" {
+  set_time_limit(2m)
+  tab = open_game(is_full_size: true)
+
+  // A kink clears the marks from the needle.
+  hold_for(tab, 5100)
+  eye = needle_at(0).eye
+  for y in -150..=150 by 25 {
+    for x in -125..=125 by 25 {
+      if is_off_the_edge(eye, x, y) {
+        expect is_open(color_on_needle(tab, x, y)) == is_in_eye(eye, x, y)
+      }
+    }
+  }
 }
