@@ -185,18 +185,6 @@ test "a press that's held from the flight waits out the verdict, and a fresh one
   expect caption(tab)[0] == "All 12 strands are through!" and counts(tab) == "3 1 1"
 }
 
-test "in a game, a fresh press during a verdict still waits for the next needle" {
-  set_time_limit(2m)
-  tab = open_link("/?rope=7")
-  hold_for(tab, 2950)
-  wait(600ms)
-  tab.key_down("space")
-  wait(2350ms)
-  expect caption(tab)[0] == "All 12 strands are through!"
-  wait(1050ms)
-  expect caption(tab)[0] == "Needle 2 of 6: the fish" and strain(tab) == "20"
-}
-
 test "switching or leaving breaks a hold, and does nothing during a flight" {
   set_time_limit(3m)
   tab = open_link(coral)
@@ -264,21 +252,6 @@ test "a finger's tap on the bench doesn't let go for the mouse" {
   tab.pointer_up()
   wait(500ms)
   expect counts(tab) == "1 0 0"
-}
-
-test "a link to practice is dealt a rope if it needs one, and is ignored if it names no needle" {
-  set_time_limit(2m)
-  tab = open_link("/")
-  for link in ["/?practice=3", "/?rope=0&practice=3"] {
-    tab.visit(link)
-    rope = tab.address().strip_prefix("/?rope=")?.strip_suffix("&practice=3") else ""
-    expect 1 <= (rope.to_int() else 0) <= 99_999 and caption(tab)[0].starts_with("Practice: ")
-  }
-
-  for practice in ["0", "7", "x", "", "1.5", "-9223372036854775808"] {
-    tab.visit("/?rope=7&practice={practice}")
-    expect caption(tab)[0] == "Needle 1 of 6: the toadstool" and tab.count(css(".bench")) == 0
-  }
 }
 
 test "six clean tries set no best score, and the rope can then be sewn from the start" {

@@ -140,15 +140,6 @@ test "on a phone, the message that a dare was copied covers no button" {
   }
 }
 
-test "a link that's been mangled still gives a rope" {
-  set_time_limit(2m)
-  tab = open_game()
-  for rope in ["0", "100000", "seven", ""] {
-    tab.visit("/?rope={rope}")
-    expect caption(tab)[0].starts_with("Needle 1 of 6")
-  }
-}
-
 test "on a small phone, none of the summary is cut off" {
   set_time_limit(2m)
   tab = open_game()

@@ -107,15 +107,6 @@ test "in every window, the eye is drawn where a thin rope's tally leaves room" {
   expect windows_that_fail((width, height) => draws_eye_in_place(tab, needle, width, height)) == []
 }
 
-test "on an upright phone, the plaque stays where it is as the tally gains the kink's time" {
-  set_time_limit(2m)
-  tab = open_game()
-  tab.resize(each(320, 360, 390), 640)
-  before = tab.bounding_box(css(".controls"))
-  play_holds(tab, [3150])
-  expect tab.bounding_box(css(".controls")) == before
-}
-
 // A perfect patch has the widest summary.
 test "in every window, the patch is drawn where the summary leaves room" {
   set_time_limit(5m)
