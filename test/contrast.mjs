@@ -3,6 +3,7 @@
 import assert from "node:assert/strict"
 import { test } from "node:test"
 import { open } from "./support/chromium.mjs"
+import { shortGame } from "./support/holds.mjs"
 
 // WCAG asks for a contrast of 3 to 1 in a graphic.
 const differ = (a, b) => (Math.max(a, b) + 0.05) / (Math.min(a, b) + 0.05) >= 3
@@ -92,9 +93,9 @@ for (const forcedTheme of ["dark", "light"]) {
   for (const screen of [{ width: 1000, height: 640 }, { width: 390, height: 844, hasTouch: true }]) {
     test(`in a ${forcedTheme} theme ${screen.width} pixels wide, all that has no words can be seen`, async (t) => {
       const tab = await open(t, "?rope=7", { ...screen, forcedTheme })
-      await tab.playHolds([400])
+      await tab.playHolds(shortGame.slice(0, 1))
       const inGame = await unseenParts(tab)
-      await tab.playHolds([400])
+      await tab.playHolds(shortGame.slice(1))
       const inSummary = await unseenParts(tab)
       await tab.choose(".summary li:nth-child(6) button")
 

@@ -4,6 +4,7 @@ import assert from "node:assert/strict"
 import { test } from "node:test"
 import { overlap } from "./support/boxes.mjs"
 import { open } from "./support/chromium.mjs"
+import { downToNine, ruinedGame, shortGame } from "./support/holds.mjs"
 import { tallStage } from "./support/places.mjs"
 
 for (const [width, height] of [[1366, 650], [1280, 720]]) {
@@ -19,7 +20,7 @@ for (const [width, height] of [[1366, 650], [1280, 720]]) {
 
 test("on a phone, the kink's time is on the screen and the strain bar has its length", async (t) => {
   const tab = await open(t, "?rope=7", { width: 390, height: 844, hasTouch: true, fontSize: 24 })
-  await tab.playHolds([2950, 3400])
+  await tab.playHolds(downToNine)
   assert.deepEqual(await tab.texts(".tally p"), ["9 strands left, kinks at 4.7 seconds"])
   for (const part of [".tally p", ".tally span", "progress"]) {
     const { left, right, width } = await tab.box(part)
@@ -43,7 +44,7 @@ test("on a phone, the strands join above the bench, and the tally is clear of th
 
 test("on a phone or a laptop, the summary's buttons are in sight without scrolling", async (t) => {
   const tab = await open(t, "?rope=7", { width: 320, height: 480, hasTouch: true, fontSize: 24 })
-  await tab.playHolds([2950, 3300, 400, 400, 400])
+  await tab.playHolds(ruinedGame)
   for (const [width, height] of [[320, 480], [568, 320], [375, 667], [390, 844], [844, 390], [1366, 650]]) {
     await tab.resize(width, height)
     assert.ok((await tab.box(".summary .row")).bottom <= (await tab.box(".summary")).bottom, `${width} by ${height}`)
@@ -52,7 +53,7 @@ test("on a phone or a laptop, the summary's buttons are in sight without scrolli
 
 test("on a phone, the message that a dare was copied covers no button", async (t) => {
   const tab = await open(t, "?rope=7", { width: 320, height: 480, hasTouch: true, fontSize: 24 })
-  await tab.playHolds([400, 400])
+  await tab.playHolds(shortGame)
   await tab.run(() => { navigator.clipboard.writeText = async () => {} })
   await tab.choose(".summary .row button:last-child")
   await tab.run(() => Promise.all(document.getAnimations().map((animation) => animation.finished)))

@@ -4,9 +4,11 @@
 import assert from "node:assert/strict"
 import { describe, test } from "node:test"
 import { open } from "./support/chromium.mjs"
+import { downToEleven, perfectGame, shortGame } from "./support/holds.mjs"
 import { faultsInAnyWindow } from "./support/windows.mjs"
 
 const howToPlay = "[aria-label='How to play']"
+const kink = 5100
 
 // How many of each part a screen has. Without these, a part could keep every promise by not showing.
 const frame = { "h1": 1, ".toolbar": 1 }
@@ -25,26 +27,28 @@ const screens = {
   "the last needle, which has the longest caption": {
     ...oneSetting,
     parts: game,
-    reach: (tab) => tab.playHolds([2950, 3300, 3350, 3800, 4000]),
+    reach: (tab) => tab.playHolds(perfectGame.slice(0, 5)),
   },
   "eleven strands, which have the longest tally": {
     ...oneSetting,
     parts: thinGame,
-    reach: (tab) => tab.playHolds([3150]),
+    reach: (tab) => tab.playHolds(downToEleven),
   },
   "that tally with a longer caption": {
     parts: thinGame,
-    reach: (tab) => tab.playHolds([3150, 5100, 5100, 5100]),
+    reach: (tab) => tab.playHolds([...downToEleven, kink, kink, kink]),
   },
   "a perfect patch, which has the widest summary": {
     parts: summary,
-    reach: (tab) => tab.playHolds([2950, 3300, 3350, 3800, 4000, 4450]),
+    reach: (tab) => tab.playHolds(perfectGame),
   },
   "the bench, with its longest caption and its longer way out": {
     parts: bench,
     async reach(tab) {
-      await tab.playHolds([400, 400])
+      await tab.playHolds(shortGame)
       await tab.choose(".summary li:nth-child(4) button")
+
+      // A miss and a clean try put both kinds of mark on the gauge.
       await tab.playHolds([400, 3800])
     },
   },
@@ -112,8 +116,8 @@ describe("in every window", { concurrency: 4 }, () => {
 // In each of these, the stage has to be raised to clear the plaque.
 for (const [name, holds, width, height] of [
   ["in a small window, the first needle", [], 600, 550],
-  ["on half of a monitor, a short game's summary", [400, 400], 960, 970],
-  ["on a short phone, a short game's summary", [400, 400], 375, 553],
+  ["on half of a monitor, a short game's summary", shortGame, 960, 970],
+  ["on a short phone, a short game's summary", shortGame, 375, 553],
 ]) {
   test(`${name} keeps every promise`, async (t) => {
     const tab = await open(t, "?rope=7", { width, height })

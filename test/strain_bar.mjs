@@ -3,6 +3,7 @@
 import assert from "node:assert/strict"
 import { test } from "node:test"
 import { open } from "./support/chromium.mjs"
+import { downToEleven, downToNine, shortGame } from "./support/holds.mjs"
 import { faultsInAnyWindow } from "./support/windows.mjs"
 
 // This runs in the page, and counts the bar's pixels that are on the screen with nothing over them.
@@ -21,7 +22,7 @@ for (const query of ["?rope=7", "?rope=7&practice=4"]) {
   for (const hasTouch of [false, true]) {
     test(`at ${query}, with a ${hasTouch ? "touch screen" : "mouse"}, 50 pixels of the bar are in sight`, async (t) => {
       const tab = await open(t, query, { width: 320, height: 480, hasTouch })
-      await tab.playHolds([3150])
+      await tab.playHolds(downToEleven)
       const faults = await faultsInAnyWindow(tab, async () => {
         const length = await tab.run(lengthInSight)
         return length >= 50 ? [] : [`${length} pixels`]
@@ -35,7 +36,7 @@ for (const query of ["?rope=7", "?rope=7&practice=4"]) {
 for (const [way, button] of [["a game", ".summary .row button:nth-child(2)"], ["practice", ".seam"]]) {
   test(`the message that a dare couldn't be copied stays into ${way}, and covers none of the bar`, async (t) => {
     const tab = await open(t, "?rope=7", { width: 320, height: 480 })
-    await tab.playHolds([400, 400])
+    await tab.playHolds(shortGame)
     await tab.run(() => { navigator.clipboard.writeText = () => Promise.reject(new DOMException()) })
     await tab.choose(".summary .row button:last-child")
     await tab.choose(button)
@@ -61,7 +62,7 @@ async function fill(tab) {
   return [await tab.strain(), ...Object.keys(dyes).filter((dye) => seen.includes(dyes[dye]))]
 }
 
-for (const [rope, holds, lastHemp] of [["a whole rope", [], 3950], ["nine strands", [2950, 3400], 3750]]) {
+for (const [rope, holds, lastHemp] of [["a whole rope", [], 3950], ["nine strands", downToNine, 3750]]) {
   test(`the bar of ${rope} turns from hemp to red at 80 percent`, async (t) => {
     const tab = await open(t, "?rope=7", { width: 640, height: 600 })
     await tab.playHolds(holds)

@@ -3,6 +3,7 @@
 import assert from "node:assert/strict"
 import { test } from "node:test"
 import { open } from "./support/chromium.mjs"
+import { shortGame } from "./support/holds.mjs"
 
 const phone = { width: 390, height: 844, hasTouch: true }
 const sameRopeAgain = ".summary .row button:nth-child(2)"
@@ -27,7 +28,7 @@ async function zoomIn(tab, y) {
 
 async function openZoomedSummary(t) {
   const tab = await open(t, "?rope=7", phone)
-  await tab.playHolds([400, 400])
+  await tab.playHolds(shortGame)
   await zoomIn(tab, 650)
   return tab
 }

@@ -1,12 +1,11 @@
 import test_tabs { css, wait }
+import ./testing/holds { down_to_nine }
 import ./testing/playing {
   caption, hold_for, open_game, open_link, play_holds, strain, tally, thrust_after,
   wait_for_next_needle,
 }
 
 with test_tabs
-
-// The sweet spots of rope 7 begin 2939, 3286 and 3335.
 
 const first_advice = "Chalk rings appear as you twist. Let go when each has a green tick."
 
@@ -65,7 +64,7 @@ test "a whole rope kinks at five seconds, and still thrusts just short of that a
 test "nine strands half fill the bar at 2.35 seconds, and still thrust at 4.65" {
   set_time_limit(2m)
   tab = open_game()
-  play_holds(tab, [2950, 3400])
+  play_holds(tab, down_to_nine)
   expect caption(tab)[0] == "Needle 3 of 6: the trident"
   expect tally(tab) == "9 strands left, kinks at 4.7 seconds"
   tab.key_down("space")
@@ -81,7 +80,7 @@ test "in a narrow window, the strain bar is at least 50 pixels long, in a game a
   set_time_limit(2m)
   is_practice = each(false, true)
   tab = open_link(if is_practice { "/?rope=7&practice=3" } else { "/?rope=7" })
-  if not is_practice { play_holds(tab, [2950, 3400]) }
+  if not is_practice { play_holds(tab, down_to_nine) }
   tab.key_down("space")
   wait(if is_practice { 2500ms } else { 2350ms })
   for (width, height) in [(375, 320), (400, 320), (481, 400), (500, 480)] {
@@ -94,7 +93,7 @@ test "in a narrow window, the strain bar is at least 50 pixels long, in a game a
 test "nine strands kink at 4.7 seconds with the bar full, and all go on to the next needle" {
   set_time_limit(2m)
   tab = open_game()
-  play_holds(tab, [2950, 3400])
+  play_holds(tab, down_to_nine)
   hold_for(tab, 4700)
   expect caption(tab)[0] == "Kinked!" and strain(tab) == "100"
   wait_for_next_needle()

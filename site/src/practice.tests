@@ -1,6 +1,7 @@
 import test_tabs { BrowserTab, TestColor, css, role, wait }
 import ./needle { landing }
 import ./rope { Release }
+import ./testing/holds { ragged_game, short_game }
 import ./testing/pixels { color_on_needle, is_green }
 import ./testing/playing {
   caption, hold_for, open_link, play_holds, strain, thrust_after, wait_for_next_needle,
@@ -263,14 +264,14 @@ test "six clean tries set no best score, and the rope can then be sewn from the 
   expect tab.address() == "/?rope=7" and tab.is_focused("Hold to twist")
   expect caption(tab)[0] == "Needle 1 of 6: the toadstool" and tab.is_visible("12 strands left")
   expect tab.count(css("li.sewn")) == 0 and tab.count(css(".bench")) == 0
-  play_holds(tab, [2950, 3400, 5100, 3950, 4100, 3550])
+  play_holds(tab, ragged_game)
   expect tab.texts(css(".summary p")) == ["Rope No. 7 scored 33 of 72. That’s your best yet!"]
 }
 
 test "a row of the summary opens its needle, and the patch is the same on coming back" {
   set_time_limit(5m)
   tab = open_link("/?rope=7")
-  play_holds(tab, [2950, 3400, 5100, 3950, 4100, 3550])
+  play_holds(tab, ragged_game)
   summary = tab.texts(css(".summary p, .summary li"))
   expect summary[0] == "Rope No. 7 scored 33 of 72. That’s your best yet!"
 
@@ -312,7 +313,7 @@ test "an unsewn row opens its needle too, with a whole rope" {
 test "a rope that was thinned in a game is whole again in practice, and in the next game" {
   set_time_limit(3m)
   tab = open_link("/?rope=7")
-  play_holds(tab, [400, 400])
+  play_holds(tab, short_game)
   expect tab.is_visible("Rope No. 7 scored 2 of 72.")
   tab.click(css(".summary li:nth-child(6) button"))
   expect caption(tab)[0] == "Practice: the coral"

@@ -1,4 +1,5 @@
 import test_tabs { role, wait }
+import ./testing/holds { short_game }
 import ./testing/playing { hold_for, open_game, play_holds }
 
 // Its notes never fade, so it takes no care in timing to catch one that's left sounding.
@@ -27,7 +28,7 @@ test "the rope creaks only while the sound is on" {
 test "turning the sound off stops the patch's tune" {
   set_time_limit(2m)
   tab = open_game()
-  play_holds(tab, [400, 400])
+  play_holds(tab, short_game)
   expect Speaker.sounding > 0
   tab.click("Turn sound off")
   expect Speaker.sounding == 0

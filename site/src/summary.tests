@@ -1,4 +1,5 @@
 import test_tabs { css, wait }
+import ./testing/holds { perfect_game, ragged_game, ruined_game, short_game }
 import ./testing/playing { caption, open_game, play_holds, strain }
 
 with test_tabs
@@ -6,7 +7,7 @@ with test_tabs
 test "the summary says how thick each seam was, and how its release went" {
   set_time_limit(5m)
   tab = open_game()
-  play_holds(tab, [2950, 3400, 5100, 3950, 4100, 3550])
+  play_holds(tab, ragged_game)
   expect tab.texts(css(".summary li")) == [
     "Toadstool 12 strands clean",
     "Fish 9 strands 0.11 seconds late",
@@ -22,7 +23,7 @@ test "the summary says how thick each seam was, and how its release went" {
 test "four strands kink at 4.2 seconds, before a whole rope's sweet spot at the coral" {
   set_time_limit(5m)
   tab = open_game()
-  play_holds(tab, [2950, 3400, 5100, 3950, 4100, 4350])
+  play_holds(tab, ragged_game[..5] + [4350])
   expect tab.texts(css(".summary li"))[4..]
     == ["Lightning 4 strands 0.11 seconds late", "Coral kinked"]
   expect tab.is_visible("Rope No. 7 scored 30 of 72.")
@@ -31,20 +32,20 @@ test "four strands kink at 4.2 seconds, before a whole rope's sweet spot at the 
 test "a perfect game, in which the chalk runs out" {
   set_time_limit(5m)
   tab = open_game()
-  play_holds(tab, [2950, 3300])
+  play_holds(tab, perfect_game[..2])
   expect caption(tab)[1]
     == "The chalk is running out, and marks only 6 strands. Watch the spots too."
-  play_holds(tab, [3350, 3800, 4000])
+  play_holds(tab, perfect_game[2..5])
   expect caption(tab)[1]
     == "No chalk left. Let go about a third of a second after the spots line up."
-  play_holds(tab, [4450])
+  play_holds(tab, perfect_game[5..])
   expect tab.is_visible("A patch for the ages") and tab.is_visible("Rope No. 7 scored 72 of 72.")
 }
 
 test "losing every strand ends the game early, and the same rope can be tried again" {
   set_time_limit(2m)
   tab = open_game()
-  play_holds(tab, [400, 400])
+  play_holds(tab, short_game)
   expect tab.is_visible("Not a strand left")
   expect tab.texts(css(".summary li"))[1..3]
     == ["Fish 0 strands 2.89 seconds early", "No rope left"]
@@ -80,18 +81,18 @@ test "a finger that's still down when the game ends doesn't jam the next rope" {
 test "the best score outlasts a reload, and a worse one doesn't replace it" {
   set_time_limit(3m)
   tab = open_game()
-  play_holds(tab, [400, 400])
+  play_holds(tab, short_game)
   expect tab.texts(css(".summary p")) == ["Rope No. 7 scored 2 of 72. That’s your best yet!"]
 
   tab.reload()
   wait(500ms)
-  play_holds(tab, [400, 400])
+  play_holds(tab, short_game)
   expect tab.texts(css(".summary p")) == ["Rope No. 7 scored 2 of 72. Your best is 2."]
 
   // Another tab does better meanwhile.
   tab.click("Same rope again")
   tab.store(:local, "records", `{"best":40}`)
-  play_holds(tab, [400, 400])
+  play_holds(tab, short_game)
   expect tab.texts(css(".summary p")) == ["Rope No. 7 scored 2 of 72. Your best is 40."]
 }
 
@@ -119,7 +120,7 @@ test "six kinks score nothing, which is no best score" {
 test "a dare has the score, and a link to the same rope" {
   set_time_limit(2m)
   tab = open_game()
-  play_holds(tab, [400, 400])
+  play_holds(tab, short_game)
   tab.click("Dare a friend")
   dare = tab.copied() else ""
   expect dare.starts_with("I scored 2 of 72 at The Giant’s Needle.") and dare.ends_with("/?rope=7")
@@ -129,7 +130,7 @@ test "a dare has the score, and a link to the same rope" {
 test "on a phone, the message that a dare was copied covers no button" {
   set_time_limit(2m)
   tab = open_game()
-  play_holds(tab, [400, 400])
+  play_holds(tab, short_game)
   tab.click("Dare a friend")
   for (width, height) in [(320, 480), (375, 553), (390, 844), (568, 320)] {
     tab.resize(width, height)
@@ -143,7 +144,7 @@ test "on a phone, the message that a dare was copied covers no button" {
 test "on a small phone, none of the summary is cut off" {
   set_time_limit(2m)
   tab = open_game()
-  play_holds(tab, [2950, 3300, 400, 400, 400])
+  play_holds(tab, ruined_game)
   tab.resize(568, 320)
   expect tab.is_visible("Not a strand left") and not tab.overflows_horizontally(css(".summary"))
   for (width, height) in [(568, 320), (320, 480)] {

@@ -1,4 +1,5 @@
 import test_tabs { css }
+import ./testing/holds { down_to_eleven, perfect_game }
 import ./testing/playing { open_game, play_holds, tally, thrust_after, wait_for_next_needle }
 
 with test_tabs
@@ -16,7 +17,7 @@ test "the tally names each seam, and marks the one that's being aimed at" {
 test "the tally gives no time for a whole rope, all through a perfect game" {
   set_time_limit(3m)
   tab = open_game()
-  for ms in [2950, 3300, 3350, 3800, 4000, 4450] {
+  for ms in perfect_game {
     expect tally(tab) == "12 strands left"
     thrust_after(tab, ms)
     expect tally(tab) == "12 strands left"
@@ -31,6 +32,6 @@ test "on an upright phone, the plaque stays where it is as the tally gains the k
   tab = open_game()
   tab.resize(each(320, 360, 390), 640)
   before = tab.bounding_box(css(".controls"))
-  play_holds(tab, [3150])
+  play_holds(tab, down_to_eleven)
   expect tab.bounding_box(css(".controls")) == before
 }

@@ -1,5 +1,6 @@
 import test_tabs { TestColor, css, wait }
 import ../smithy
+import ../testing/holds { down_to_eight, perfect_game }
 import ../testing/pixels { color_on_needle, is_green, is_red }
 import ../testing/playing { hold_for, open_game, play_holds }
 import ../testing/rules { needle_at }
@@ -73,7 +74,7 @@ test "a strand's tip and its spot on the needle move together as the rope twists
 test "the third needle has chalk rings for only six strands" {
   set_time_limit(3m)
   tab = open_game()
-  play_holds(tab, [2950, 3300])
+  play_holds(tab, perfect_game[..2])
   tab.key_down("space")
   wait(3300ms)
   tab.resize(1280, 800)
@@ -85,7 +86,7 @@ test "the third needle has chalk rings for only six strands" {
 test "on an upright phone, a thinned rope's rings and crosses are where its tips land" {
   set_time_limit(3m)
   tab = open_game()
-  play_holds(tab, [3500])
+  play_holds(tab, down_to_eight)
   needle =
     smithy.challenge(7, 1, needle_at(0).thread(3500).passed.map(strand => strand.yarn)).needle
   passed = needle.thread(3100).passed

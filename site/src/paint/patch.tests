@@ -1,4 +1,5 @@
 import test_tabs { BrowserTab, css, wait }
+import ../testing/holds { ragged_game }
 import ../testing/pixels { color_at }
 import ../testing/playing { open_game, play_holds }
 import ../testing/screens { Screen, desktop, move_to, upright_phone }
@@ -82,7 +83,7 @@ fn numbers_on_patch(tab: BrowserTab, screen: Screen, patch_scale: F64) -> Number
 test "the patch has the score in its middle, and each seam's count beside that seam" {
   set_time_limit(5m)
   tab = open_game()
-  play_holds(tab, [2950, 3400, 5100, 3950, 4100, 3550])
+  play_holds(tab, ragged_game)
   wait(2500ms)
   expect numbers_on_patch(tab, desktop, 1)
     == Numbers { score: "33", out_of: "72", seams: ["12", "9", "0", "5", "4", "3"] }
@@ -118,7 +119,7 @@ fn drawn_thickness(tab: BrowserTab, side: Int) -> Int {
 test "each stitch is as many strands thick as its seam" {
   set_time_limit(5m)
   tab = open_game()
-  play_holds(tab, [2950, 3400, 5100, 3950, 4100, 3550])
+  play_holds(tab, ragged_game)
   wait(2500ms)
   tab.resize(1280, 800)
   wait(100ms)

@@ -4,6 +4,7 @@ import json { Json }
 import test_tabs { BoundingBox, BrowserTab, TestColor, css, wait }
 import ../needle { Needle }
 import ../smithy
+import ../testing/holds { down_to_eleven, perfect_game, short_game }
 import ../testing/pixels { color_at, is_open }
 import ../testing/playing { open_game, open_link, play_holds, thrust_after }
 import ../testing/rules { needle_at }
@@ -80,7 +81,7 @@ test "on an upright phone, the tally is clear of the giant's hat" {
 test "on half of a monitor, and on a short phone, the patch is drawn where it was raised to" {
   set_time_limit(2m)
   tab = open_game()
-  play_holds(tab, [400, 400])
+  play_holds(tab, short_game)
   wait(500ms)
   expect [(960, 970), (375, 553)].filter(((x, y)) => not draws_patch_in_place(tab, x, y)) == []
 }
@@ -89,7 +90,7 @@ test "on half of a monitor, and on a short phone, the patch is drawn where it wa
 test "in every window, the eye is drawn where the controls leave room" {
   set_time_limit(5m)
   tab = open_game()
-  play_holds(tab, [2950, 3300, 3350, 3800, 4000])
+  play_holds(tab, perfect_game[..5])
   wait(500ms)
   needle = needle_at(5)
   expect windows_that_fail((width, height) => draws_eye_in_place(tab, needle, width, height)) == []
@@ -99,7 +100,7 @@ test "in every window, the eye is drawn where the controls leave room" {
 test "in every window, the eye is drawn where a thin rope's tally leaves room" {
   set_time_limit(5m)
   tab = open_game()
-  play_holds(tab, [3150])
+  play_holds(tab, down_to_eleven)
   wait(500ms)
   expect tab.is_visible("11 strands left, kinks at 4.9 seconds")
   yarns = needle_at(0).thread(3150).passed.map(strand => strand.yarn)
@@ -111,7 +112,7 @@ test "in every window, the eye is drawn where a thin rope's tally leaves room" {
 test "in every window, the patch is drawn where the summary leaves room" {
   set_time_limit(5m)
   tab = open_game()
-  play_holds(tab, [2950, 3300, 3350, 3800, 4000, 4450])
+  play_holds(tab, perfect_game)
   wait(500ms)
   expect windows_that_fail((width, height) => draws_patch_in_place(tab, width, height)) == []
 }
@@ -120,8 +121,10 @@ test "in every window, the patch is drawn where the summary leaves room" {
 test "in every window, the eye is drawn where the bench leaves room" {
   set_time_limit(5m)
   tab = open_game()
-  play_holds(tab, [400, 400])
+  play_holds(tab, short_game)
   tab.click(css(".summary li:nth-child(4) button"))
+
+  // A miss and a clean try put both kinds of mark on the gauge.
   for ms in [400, 3800] { thrust_after(tab, ms) }
   wait(3s)
   needle = needle_at(3)
