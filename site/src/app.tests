@@ -42,6 +42,14 @@ test "the scenery stands still for those who ask for less motion, and the game p
   expect caption(tab)[0] == "All 12 strands are through!"
 }
 
+test "README.md's first needle goes as it says" {
+  set_time_limit(2m)
+  tab = open_link("/?rope=7")
+  expect caption(tab)[0] == "Needle 1 of 6: the toadstool"
+  thrust_after(tab, 3000)
+  expect caption(tab)[0] == "All 12 strands are through!"
+}
+
 test "random clicks and keys don't break the page" {
   set_time_limit(5m)
   open_game().run_random_steps(25)
